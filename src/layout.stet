@@ -1,0 +1,29 @@
+// What every page has in common.
+import error
+import markup
+import server/http { Request, Response }
+import server/page
+
+const style: Html = embed "style.html"
+
+pub fn respond(title: Str, content: Html, status: u16 = 200) -> Response {
+  page.html(status, """
+    <!doctype html>
+    <html lang="en">
+    <meta charset="utf-8">
+    <meta name="viewport" content="width=device-width, initial-scale=1">
+    <title>{title}</title>
+    {style}
+    <header><a href="/">Kiln Link Window Console</a></header>
+    <main>
+    <h1>{title}</h1>
+    {content}
+    </main>
+    </html>
+    """)
+}
+
+// The callers are people with browsers, so a failure is a page too.
+pub fn error_page(_: Request, failure: error.Error) -> Response {
+  respond("That didn't work", "<p class='anomaly'>{failure.public_message()}</p>", failure.status)
+}

@@ -1,0 +1,12 @@
+<style>
+body { margin: 0; font: 15px/1.45 system-ui, sans-serif; color: #22201d; background: #fcfbf9; }
+header { padding: 0.7rem 1.5rem; background: #3b2f2a; }
+header a { color: #fff; font-weight: 600; text-decoration: none; }
+main { max-width: 72rem; margin: 0 auto; padding: 0 1.5rem 3rem; }
+a { color: #1d5a96; }
+table { width: 100%; border-collapse: collapse; font-variant-numeric: tabular-nums; }
+th, td { padding: 0.25rem 0.6rem; border-bottom: 1px solid #e4dfd8; text-align: left; }
+nav { display: flex; flex-wrap: wrap; gap: 0.3rem 1.2rem; margin: 0.8rem 0; }
+.anomaly { color: #a11a1a; background: #fdeaea; }
+p.anomaly { padding: 0.6rem; }
+</style>
