@@ -1,0 +1,64 @@
+// The supervisor's end of a link. It holds frames that arrive early, and passes them on in order.
+import ./retransmitter { WindowSize }
+
+// Frames before `passed` have been passed on, and `held` has those that are waiting their turn.
+pub type Receiver {
+  pub readonly window: WindowSize,
+  pub readonly passed: Size = 0,
+  pub readonly held: Set<Size> = Set(),
+}
+  // A frame that was passed on is never held again.
+  claim every frame in @held { @passed <= frame < @passed + @window }
+
+pub fn Receiver.new(window: WindowSize) -> Receiver { Receiver { window } }
+
+pub type Arrival = accepted | duplicate | beyond_window
+
+pub fn Receiver.receive(edit self, frame: Size) -> Arrival {
+  claim @passed == old @passed
+  claim (result is :duplicate) == (frame < @passed or (old @held).has(frame))
+  claim (result is :beyond_window) == (frame >= @passed + @window)
+  claim every other: Size {
+    @held.has(other) == ((old @held).has(other) or (other == frame and result is :accepted))
+  }
+
+  if frame < @passed or @held.has(frame) { return :duplicate }
+  if frame - @passed >= @window { return :beyond_window }
+  @held.add(frame)
+  :accepted
+}
+
+// Passes on the next frame in order and returns it, if it has arrived.
+pub fn Receiver.pass_next(edit self) -> Size? {
+  claim (result is not none) == (old @held).has(old @passed)
+  claim if result is some(frame) {
+    frame == old @passed and @passed == frame + 1
+  } else {
+    @passed == old @passed
+  }
+
+  claim every other: Size {
+    @held.has(other) == ((old @held).has(other) and result != other)
+  }
+
+  frame = @passed
+  if not @held.has(frame) { return none }
+  _ = @held.swap_remove(frame)
+  @passed += 1
+  frame
+}
+
+test "an early frame is held until the gap before it is filled" {
+  var receiver = Receiver(3)
+  expect receiver.receive(1) == :accepted and receiver.pass_next() is none
+  expect receiver.receive(0) == :accepted
+  expect receiver.pass_next() == 0 and receiver.pass_next() == 1 and receiver.pass_next() is none
+}
+
+test "a frame is accepted once, and only inside the window" {
+  var receiver = Receiver(3)
+  expect receiver.receive(3) == :beyond_window
+  expect receiver.receive(0) == :accepted and receiver.receive(0) == :duplicate
+  expect receiver.pass_next() == 0
+  expect receiver.receive(0) == :duplicate and receiver.receive(3) == :accepted
+}
