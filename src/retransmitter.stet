@@ -2,7 +2,9 @@
 import ./sequence
 
 // A window spans less than half of the sequence space, so that its frames are always ordered.
-pub type WindowSize = Int where 1 <= it < sequence.half_space
+pub const max_window = sequence.half_space - 1
+
+pub type WindowSize = Int where 1 <= it <= max_window
 
 // Fifteen digits is the most that a spreadsheet keeps exactly.
 pub const max_millis = 999_999_999_999_999
