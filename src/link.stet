@@ -2,10 +2,21 @@
 import ./capture { LinkTraffic, Record }
 import ./receiver { Receiver }
 import ./retransmitter { Millis, Retransmitter }
-import ./steps { Event, Progress, Step }
+import ./steps { Event, Progress, Step, may_follow, passed_frames, progress_before }
 
 // `ends_at` is the end of the whole capture, so a link that falls silent goes on timing out.
 pub fn replay(traffic: LinkTraffic, ends_at: Millis) -> List<Step> {
+  // A frame is released or passed on only after the step that sent it.
+  claim every i in 0..result.size { may_follow(progress_before(result, i), result[i]) }
+
+  // The window never holds more frames than its size.
+  claim every each in result {
+    0 <= each.after.sent - each.after.released <= traffic.config.window
+  }
+
+  // No frame is passed on twice, out of order, or after a gap.
+  claim passed_frames(result) == range_list(0, progress_before(result, result.size).passed)
+
   var link = Link {
     sender: Retransmitter(traffic.config),
     receiver: Receiver(traffic.config.window),
@@ -30,6 +41,15 @@ type Link {
   payloads: List<Text> = [],  // by frame
   steps: List<Step> = [],
 }
+  claim @payloads.size == @sender.offered
+  claim @receiver.passed <= @sender.sent and every frame in @receiver.held { frame < @sender.sent }
+  claim progress_before(@steps, @steps.size) == progress(@sender, @receiver)
+  claim every i in 0..@steps.size { may_follow(progress_before(@steps, i), @steps[i]) }
+  claim every each in @steps {
+    0 <= each.after.sent - each.after.released <= @sender.config.window
+  }
+  claim passed_frames(@steps) == range_list(0, @receiver.passed)
+  claim every method { @sender.config == old @sender.config }
 
 fn progress(sender: Retransmitter, receiver: Receiver) -> Progress {
   Progress {

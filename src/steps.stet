@@ -23,3 +23,37 @@ pub data Progress { offered: Size = 0, sent: Size = 0, released: Size = 0, passe
 
 // `line` is the capture's line that led to the step, which a timeout doesn't have.
 pub data Step { at: Millis, line: Size?, event: Event, after: Progress }
+
+// The rules for one step. Only these events move a frame on, and each moves the next in line.
+pub spec fn may_follow(before: Progress, step: Step) -> Bool {
+  after = step.after
+  sends = match step.event {
+    :sent(frame, _) => frame == before.sent and after.sent == frame + 1
+    else => after.sent == before.sent
+  }
+
+  releases = match step.event {
+    :acknowledged(frame) | :ack_undelivered(frame) =>
+      before.released <= frame < before.sent and after.released == frame + 1
+    else => after.released == before.released
+  }
+
+  passes = match step.event {
+    :passed_on(frame, _) =>
+      frame == before.passed and frame < before.sent and after.passed == frame + 1
+    else => after.passed == before.passed
+  }
+
+  sends and releases and passes
+}
+
+pub spec fn progress_before(steps: [Step], index: Int) -> Progress {
+  if 0 < index <= steps.size { steps[index - 1].after } else { Progress {} }
+}
+
+// Returns the frames that were passed on, in the order that they were.
+pub spec fn passed_frames(steps: [Step]) -> [Int] {
+  last = steps.last() else return []
+  earlier = passed_frames(steps[..steps.size - 1])
+  if last.event is :passed_on(frame, _) { earlier + [frame] } else { earlier }
+}
