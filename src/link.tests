@@ -1,3 +1,4 @@
+import random
 import ./capture
 import ./retransmitter { Timeouts }
 
@@ -74,3 +75,132 @@ test "a silent link times out until the capture ends, in one step" {
 }
 
 expect steps_of("window=1 timeout=1", "").is_empty()
+
+// A plain model of a live link on a noisy line. It goes a millisecond at a time, knows frames only
+// by their 8-bit numbers, and writes both a capture and a log of what really happened.
+type LiveLink {
+  window: Int,
+  timeout: Int,
+  next_number: Int,
+  expected_number: Int,
+  waiting: Deque<Text> = Deque(),
+  unacknowledged: Deque<(Int, Text)> = Deque(),
+  timer: Int = 0,
+  on_the_line: Deque<(Int, Text)> = Deque(),
+  early: Map<Int, Text> = Map(),
+  last_passed: Int? = none,
+  now: Int = 0,
+  records: Text = "",
+  log: List<Text> = [],
+}
+
+fn LiveLink.tick(edit self) {
+  @now += 1
+  if @unacknowledged.is_empty() { return }
+  @timer += 1
+  if @timer < @timeout { return }
+  @timer = 0
+  @log.push("{@now} resent {@unacknowledged.map(((number, _)) => number)}")
+  for frame in @unacknowledged { @on_the_line.push_back(frame) }
+  while @on_the_line.size > @window { @on_the_line.pop_back() }
+}
+
+fn LiveLink.fill_window(edit self) {
+  while @unacknowledged.size < @window and @waiting.pop_front() is some(payload) {
+    @log.push("{@now} sent {@next_number} {payload}")
+    @unacknowledged.push_back((@next_number, payload))
+    @on_the_line.push_back((@next_number, payload))
+    @next_number = (@next_number + 1) % 256
+  }
+}
+
+fn LiveLink.send(edit self, payload: Str) {
+  @records.add("{@now} a send {payload}\n")
+  @waiting.push_back(payload)
+  @fill_window()
+}
+
+fn LiveLink.carry_frame(edit self, is_lost: Bool) {
+  (number, payload) = @on_the_line.pop_front() else return
+  if is_lost { return }
+  @records.add("{@now} a recv {number}\n")
+  if (number - @expected_number).floor_mod(256) < @window { @early[number] = payload }
+  while @early.swap_remove(@expected_number) is some(next) {
+    @log.push("{@now} passed {@expected_number} {next}")
+    @last_passed = @expected_number
+    @expected_number = (@expected_number + 1) % 256
+  }
+}
+
+fn LiveLink.carry_ack(edit self) {
+  number = @last_passed else return
+  @records.add("{@now} a ack {number}\n")
+  if not @unacknowledged.any(((each, _)) => each == number) { return }
+  while @unacknowledged.pop_front()?.0 != number {}
+  @timer = 0
+  @log.push("{@now} released through {number}, leaving {@unacknowledged.size}")
+
+  // A serial line keeps its order, so older copies aren't still on their way a whole window later.
+  @on_the_line.retain(frame => @unacknowledged.has(frame))
+  @fill_window()
+}
+
+fn LiveLink.garble_ack(edit self, ahead: Int) {
+  number = (@next_number + ahead) % 256
+  @records.add("{@now} a ack {number}\n")
+  @log.push("{@now} nonsense {number}")
+}
+
+// Words a replay's steps as the model does.
+fn as_log(found: [Step], first: Int, timeout: Int) -> List<Text> {
+  var log = List<Text>()
+  for Step { at, event, after, .. } in found {
+    match event {
+      :sent(frame, payload) => log.push("{at} sent {(first + frame) % 256} {payload}")
+      :passed_on(frame, payload) => log.push("{at} passed {(first + frame) % 256} {payload}")
+      :acknowledged(frame) => log.push(
+        "{at} released through {(first + frame) % 256}, leaving {after.sent - after.released}"
+      )
+      :timed_out(run) => for i in 0..run.count {
+        numbers =
+          List.filled_by(after.sent - after.released, n => (first + after.released + n) % 256)
+        log.push("{at + i * timeout} resent {numbers}")
+      }
+      :ack_unsent(number) => log.push("{at} nonsense {number}")
+      :queued(_, _) | :held(_) | :duplicate(_) | :repeated_ack(_) => {}
+      else => log.push("{at} false alarm")
+    }
+  }
+
+  log
+}
+
+test "a replay agrees with a live link on a noisy line, over several wraps" {
+  (window, timeout, first) = (each(1, 2, 7, 64, 127), each(3, 40), each(0, 251))
+  var rng = random.new(each(1, 2))
+  var live = LiveLink { window, timeout, next_number: first, expected_number: first }
+  for i in 0..600 {
+    live.send("reading {i}")
+
+    // Some stretches only send, which fills even the largest window.
+    if i % 300 >= 150 { continue }
+    for _ in 0..rng.below(24) {
+      match rng.below(12) {
+        0..=3 => live.tick()
+        4..=8 => live.carry_frame(is_lost: rng.below(5) == 0)
+        9..=10 => live.carry_ack()
+        else => live.garble_ack(rng.below(128))
+      }
+    }
+  }
+
+  while not live.unacknowledged.is_empty() {
+    live.tick()
+    live.carry_frame(is_lost: false)
+    live.carry_ack()
+  }
+
+  found = steps_of("window={window} timeout={timeout} first={first}", live.records)
+  expect as_log(found, first, timeout) == live.log
+  expect found.last()?.after == Progress { offered: 600, sent: 600, released: 600, passed: 600 }
+}
