@@ -18,11 +18,31 @@ pub type Event =
   | recv_unsent(number: u8)
   | recv_beyond_window(frame: Size)
 
+pub fn Event.is_anomaly(self) -> Bool {
+  match self {
+    :queued(_, _) | :sent(_, _) | :timed_out(_) | :held(_) | :duplicate(_) | :passed_on(_, _) =>
+      false
+    :acknowledged(_) | :repeated_ack(_) => false
+    :ack_unsent(_) | :ack_stale(_) | :ack_undelivered(_) => true
+    :recv_unsent(_) | :recv_beyond_window(_) => true
+  }
+}
+
 // How many frames have got how far. The window holds the frames from `released` up to `sent`.
 pub data Progress { offered: Size = 0, sent: Size = 0, released: Size = 0, passed: Size = 0 }
 
+pub fn Progress.in_window(self) -> Int { @sent - @released }
+pub fn Progress.waiting(self) -> Int { @offered - @sent }
+
 // `line` is the capture's line that led to the step, which a timeout doesn't have.
 pub data Step { at: Millis, line: Size?, event: Event, after: Progress }
+
+pub fn Step.timeouts(self) -> Int {
+  if @event is :timed_out(run) { run.count } else { 0 }
+}
+
+// Each timeout retransmits every frame in the window.
+pub fn Step.retransmissions(self) -> Int { @timeouts() * @after.in_window() }
 
 // The rules for one step. Only these events move a frame on, and each moves the next in line.
 pub spec fn may_follow(before: Progress, step: Step) -> Bool {
