@@ -23,6 +23,9 @@ pub fn respond(title: Str, content: Html, status: u16 = 200) -> Response {
     """)
 }
 
+// Shows a time to the second.
+pub fn time(moment: Moment) -> Text { "{Moment.from_seconds(moment.seconds())}" }
+
 // The callers are people with browsers, so a failure is a page too.
 pub fn error_page(_: Request, failure: error.Error) -> Response {
   respond("That didn't work", "<p class='anomaly'>{failure.public_message()}</p>", failure.status)

@@ -1,9 +1,43 @@
 // These tests run the real server on a simulated network, disk and clock.
-import server/scenarios { anonymous }
+import multipart
+import tasks
+import server/scenarios { Reply, anonymous, power_loss, start }
 
 with scenarios
 
 fn with_server(scenario: fn()) { scenarios.run(main, scenario) }
+
+const sample = """
+  link zone-1 window=2 timeout=100 first=255
+  link flue window=1 timeout=500
+  0 zone-1 send 1021 °C
+  10 zone-1 send <b>1024</b>
+  20 zone-1 send =1+1
+  30 zone-1 recv 0
+  110 zone-1 recv 255
+  120 zone-1 ack 7
+  130 zone-1 ack 0
+  """
+
+fn post_form(parts: [multipart.Part]) -> Reply {
+  form = multipart.encode(parts)
+  anonymous()
+    .with_header("content-type", form.content_type)
+    .call_with_bytes("POST", "/replays", form.body)
+}
+
+fn upload(kiln: Str, capture: Str) -> Reply {
+  post_form([:field("kiln", kiln), :file("capture", "capture.txt", "text/plain", capture.bytes)])
+}
+
+// Returns the address of the upload's replay.
+fn replay_of(kiln: Str, capture: Str) -> Text {
+  reply = upload(kiln, capture)
+  expect reply.status() == 303
+  reply.header("location")
+}
+
+fn listed_count() -> Int { anonymous().get("/").body.count(`href="/replays/`) }
 
 test "a new console has no captures" {
   with_server(() => {
@@ -15,5 +49,64 @@ test "an unknown address gets a page that says so" {
   with_server(() => {
     reply = anonymous().get("/nowhere")
     expect reply.status() == 404 and reply.header("content-type").starts_with("text/html")
+  })
+}
+
+test "a replay and its capture outlast a power failure" {
+  with_server(() => {
+    address = replay_of("Kiln <3>", sample)
+    power_loss()
+    start([])
+    expect anonymous().get("/").contains(address)
+    shown = anonymous().get(address).body
+    expect shown.contains("<h1>Kiln &lt;3&gt;</h1>") and shown.contains("flue")
+    expect shown.contains(
+      "<td>2</td><td>3</td><td>3</td><td>2</td><td>1</td><td>2</td><td class='anomaly'>1</td>"
+    )
+    expect anonymous().get("{address}/capture").body == sample
+    expect anonymous().get(each("/replays/none", "/replays/none/capture")).status() == 404
+  })
+}
+
+test "a bad upload is explained, and nothing is saved" {
+  with_server(() => {
+    refused = upload("K1", "{sample}\n140 zone-1 ack 256")
+    expect refused.status() == 400 and refused.contains("Line 10: a sequence number")
+    for kiln in ["", " ", "k".repeat(101)] { expect upload(kiln, sample).status() == 400 }
+    expect upload("K1", "").status() == 400
+    expect post_form([:field("kiln", "K1")]).status() == 400
+    expect listed_count() == 0
+  })
+}
+
+test "two uploads of a capture at once share a replay, unless they're for different kilns" {
+  with_server(() => {
+    kilns = ["K1", "K1", "K2"]
+    addresses = simulate(only: [], () => tasks.map_index(3, i => replay_of(kilns[i], sample)))
+    expect addresses[0] == addresses[1] and addresses[0] != addresses[2]
+    expect listed_count() == 2
+  })
+}
+
+test "whatever fails, an upload that was answered is kept, and a retry saves it once" {
+  with_server(() => {
+    reply = simulate(() => upload("K1", sample))
+    if reply.end is :status(303) {
+      expect anonymous().get(reply.header("location")).status() == 200
+    }
+
+    address = replay_of("K1", sample)
+    expect listed_count() == 1
+    expect anonymous().get("{address}/capture").body == sample
+  })
+}
+
+test "the list has the newest first, and leads on to older ones" {
+  with_server(() => {
+    addresses = List.filled_by(51, i => replay_of("K{i}", sample))
+    newest = anonymous().get("/").body
+    expect newest.contains(addresses[50]) and not newest.contains(addresses[0])
+    older = newest.cut_text("<nav><a href='").1?.cut('\'').0 else panic("there's no link")
+    expect anonymous().get(older).contains(addresses[0])
   })
 }

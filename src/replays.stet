@@ -1,11 +1,28 @@
 // The routes for uploaded captures and their replays.
+import error
 import markup
-import server/http { Anyone, Request, Response }
+import multipart
+import unicode
+import server/attachments
+import server/http { Anyone, NoLimit, Request, Response }
+import server/rules
 import server/verbs { Verbs }
 import ./layout
-import ./state { database, Replay }
+import ./report { LinkSummary }
+import ./state { database, KilnName, Replay, max_kiln_name_size }
 
-pub fn add_routes(edit router: http.Router<()>) { router.read("GET /", list) }
+const max_capture_mib = 16
+const max_capture_bytes = max_capture_mib << 20
+
+pub fn add_routes(edit router: http.Router<()>) {
+  router.read("GET /", list)
+  router.read("GET /replays/:id", show)
+  router.stream("GET /replays/:id/capture", download_capture)
+
+  // The body has a little more than the capture: the kiln's name and the form's own framing.
+  upload_limits = http.Options { max_body: max_capture_bytes + 65_536, memory: 1 << 30, cpu: 20s }
+  router.with(upload_limits, group => group.write("POST /replays", upload))
+}
 
 const replays_per_page = 50
 
@@ -15,7 +32,7 @@ fn list(_: Anyone, request: Request, listing: Listing) -> Response {
   found = database.read(request, state => {
     state.replays.all()
       .reversed()
-      .page(listing.from, replays_per_page, (_, replay) => { some(replay_row(replay)) })
+      .page(listing.from, replays_per_page, (id, replay) => some(replay_row(id, replay)))
   })
 
   older: Html = if found.next is some(next) {
@@ -29,15 +46,86 @@ fn list(_: Anyone, request: Request, listing: Listing) -> Response {
   } else {
     """
       <table>
-      <tr><th>Kiln</th><th>Uploaded</th></tr>
+      <tr><th>Kiln</th><th>Uploaded</th><th>Links</th><th>Anomalies</th></tr>
       {found.items}
       </table>
       """
   }
 
-  layout.respond("Captures", "{listed}{older}")
+  layout.respond(
+    "Captures",
+    """
+      <form method="post" action="/replays" enctype="multipart/form-data">
+      <label>Kiln <input name="kiln" required maxlength="{max_kiln_name_size}"></label>
+      <label>Capture <input name="capture" type="file" required></label>
+      <button>Upload and replay</button>
+      </form>
+      {listed}{older}
+      """,
+  )
 }
 
-fn replay_row(replay: Replay) -> Html {
-  "<tr><td>{replay.kiln}</td><td>{replay.uploaded_at.text()}</td></tr>"
+fn replay_row(id: Str, replay: Replay) -> Html {
+  """
+    <tr><td><a href="/replays/{id}">{replay.kiln}</a></td><td>{layout.time(replay.uploaded_at)}</td>
+    <td>{replay.links.size}</td>{anomaly_cell(replay.links.sum(link => link.anomalies))}</tr>
+    """
+}
+
+fn anomaly_cell(count: Int) -> Html {
+  if count == 0 { "<td>0</td>" } else { "<td class='anomaly'>{count.with_commas()}</td>" }
+}
+
+fn upload(_: Anyone<NoLimit>, request: Request, form: multipart.Form) -> Response {
+  kiln = KilnName.of(unicode.trim(form.fields.get("kiln") else ""))
+    else fail error.bad_request("The kiln's name must have 1 to {max_kiln_name_size} characters.")
+  file = form.file("capture") else fail error.bad_request("Choose a capture to upload.")
+  if file.content.size > max_capture_bytes {
+    fail error.new(413, "A capture may have {max_capture_mib} MiB at most.")
+  }
+
+  reports = request.compute(() => Frozen.of(report.of_capture(file.content)))
+
+  // With no accounts, every capture counts against one quota.
+  id = attachments.create_many(
+    rules.no_caller(),
+    "console",
+    database.upload_folder(),
+    [file.content],
+    database,
+    (state, tx, files) => state.add_replay(edit tx, kiln, files[0], reports.value),
+  )
+
+  http.redirect("/replays/{id}")
+}
+
+fn show(_: Anyone, request: Request, id: Str) -> Response {
+  replay = error.found(database.read(request, state => state.replays.get(id)))
+  layout.respond(replay.kiln, """
+    <p>Uploaded {layout.time(replay.uploaded_at)}.
+    <a href="/replays/{id}/capture">Download the capture</a></p>
+    <table>
+    <tr><th>Link</th><th>Window size</th><th>Frames</th><th>Sent</th><th>Passed on</th>
+    <th>Timeouts</th><th>Retransmissions</th><th>Anomalies</th></tr>
+    {replay.links.map(link_row)}
+    </table>
+    """)
+}
+
+fn link_row(link: LinkSummary) -> Html {
+  counts = [
+    link.final.offered,
+    link.final.sent,
+    link.final.passed,
+    link.timeouts,
+    link.retransmissions,
+  ]
+  cells: List<Html> = counts.map(count => "<td>{count.with_commas()}</td>")
+  "<tr><td>{link.name}</td><td>{link.config.window}</td>{cells}{anomaly_cell(link.anomalies)}</tr>"
+}
+
+fn download_capture(_: Anyone, edit out: http.Stream, request: Request, id: Str) {
+  file = error.found(database.read(request, state => state.replays.get(id))).capture
+  folder = database.upload_folder()
+  attachments.send(request, folder, file, "text/plain; charset=utf-8", "capture.txt", edit out)
 }

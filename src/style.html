@@ -7,6 +7,7 @@ a { color: #1d5a96; }
 table { width: 100%; border-collapse: collapse; font-variant-numeric: tabular-nums; }
 th, td { padding: 0.25rem 0.6rem; border-bottom: 1px solid #e4dfd8; text-align: left; }
 nav { display: flex; flex-wrap: wrap; gap: 0.3rem 1.2rem; margin: 0.8rem 0; }
+form { display: flex; flex-wrap: wrap; align-items: center; gap: 0.5rem 1.2rem; margin: 1rem 0; }
 .anomaly { color: #a11a1a; background: #fdeaea; }
 p.anomaly { padding: 0.6rem; }
 </style>
