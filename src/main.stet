@@ -10,11 +10,13 @@ import server/http
 import server/saved_state
 import server/saved_state_disk
 import ./layout
+import ./links
 import ./replays
 import ./state { database }
 
 fn add_routes(edit router: http.Router<()>) {
   replays.add_routes(edit router)
+  links.add_routes(edit router)
   router.health("/healthz", () => true)
 }
 

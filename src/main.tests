@@ -110,3 +110,60 @@ test "the list has the newest first, and leads on to older ones" {
     expect anonymous().get(older).contains(addresses[0])
   })
 }
+
+// Returns the cells of each step on a link's page, with | between them and no tags.
+fn shown_steps(address: Str) -> List<Text> {
+  body = anonymous().get(address).body
+  body.split_text(`<tr id="step-`).list()[1..].map(row => {
+    cells = row.cut_text("</tr>").0.split_text("<td>").list()[1..]
+    cells.map(cell => without_tags(cell)).join("|")
+  })
+}
+
+fn without_tags(html: Str) -> Text {
+  html.split('<').map(piece => piece.cut('>').1 else piece).join("").trim()
+}
+
+test "a link's page shows the window at each step, with timeouts and anomalies" {
+  with_server(() => {
+    address = replay_of("K1", sample)
+    expect anonymous().get(address).contains("{address}/links/zone-1")
+    expect shown_steps("{address}/links/zone-1") == [
+      "1|0|3|sent|255|0|255|1 of 2|0|1021 °C",
+      "2|10|4|sent|0|1|255 to 0|2 of 2|0|&lt;b&gt;1024&lt;/b&gt;",
+      "3|20|5|queued|1|2|255 to 0|2 of 2|1|=1+1 The window is full.",
+      "4|30|6|held|0|1|255 to 0|2 of 2|1|The receiver is waiting for frame 0 (seq 255).",
+      "5|100||timeout|||255 to 0|2 of 2|1|Retransmitted 255 to 0.",
+      "6|110|7|passed on|255|0|255 to 0|2 of 2|1|1021 °C",
+      "7|110|7|passed on|0|1|255 to 0|2 of 2|1|&lt;b&gt;1024&lt;/b&gt;",
+      "8|120|8|ack of unsent frame|7||255 to 0|2 of 2|1|That frame hasn&#39;t been sent. Nothing was released.",
+      "9|130|9|ack|0|1|empty|0 of 2|1|",
+      "10|130|9|sent|1|2|1|1 of 2|0|=1+1",
+    ]
+    expect anonymous().get("{address}/links/zone-1").body.contains(`id="step-8" class="anomaly"`)
+    expect anonymous().get("{address}/links/flue").contains("no traffic on this link")
+    for missing in ["zone", "zone-1?page=0", "zone-1?page=2"] {
+      expect anonymous().get("{address}/links/{missing}").status() == 404
+    }
+  })
+}
+
+// This has 452 steps. Its last page has a timeout and an anomaly.
+fn long_capture() -> Text {
+  "link a window=1 timeout=5\n{"0 a send x\n".repeat(450)}7 a ack 9"
+}
+
+test "a long link's pages have every step, and lead to its anomalies and timeouts" {
+  with_server(() => {
+    address = "{replay_of("K1", long_capture())}/links/a"
+    rows = [1, 2, 3].flat_map(page => shown_steps("{address}?page={page}"))
+    expect rows.map(row => row.cut('|').0.to_int()) == List.filled_by(452, i => some(i + 1))
+
+    first = anonymous().get(address).body
+    expect first.contains("?page=2'>Next") and not first.contains("Previous")
+    expect first.contains("?page=3'>Later anomalies") and first.contains("?page=3'>Later timeouts")
+    last = anonymous().get("{address}?page=3").body
+    expect last.contains("?page=2'>Previous") and not last.contains("Next")
+    expect not last.contains("Earlier") and not last.contains("Later")
+  })
+}

@@ -107,12 +107,12 @@ fn show(_: Anyone, request: Request, id: Str) -> Response {
     <table>
     <tr><th>Link</th><th>Window size</th><th>Frames</th><th>Sent</th><th>Passed on</th>
     <th>Timeouts</th><th>Retransmissions</th><th>Anomalies</th></tr>
-    {replay.links.map(link_row)}
+    {replay.links.map(link => link_row(id, link))}
     </table>
     """)
 }
 
-fn link_row(link: LinkSummary) -> Html {
+fn link_row(id: Str, link: LinkSummary) -> Html {
   counts = [
     link.final.offered,
     link.final.sent,
@@ -121,7 +121,10 @@ fn link_row(link: LinkSummary) -> Html {
     link.retransmissions,
   ]
   cells: List<Html> = counts.map(count => "<td>{count.with_commas()}</td>")
-  "<tr><td>{link.name}</td><td>{link.config.window}</td>{cells}{anomaly_cell(link.anomalies)}</tr>"
+  """
+    <tr><td><a href="/replays/{id}/links/{link.name}">{link.name}</a></td>
+    <td>{link.config.window}</td>{cells}{anomaly_cell(link.anomalies)}</tr>
+    """
 }
 
 fn download_capture(_: Anyone, edit out: http.Stream, request: Request, id: Str) {

@@ -7,6 +7,9 @@ import ./steps { Progress, Step }
 // Steps are stored a page to a row, so a change to this needs the saved rows to be upgraded.
 pub const steps_per_page = 200
 
+// A link's steps are numbered from 1, across all of its pages.
+pub fn step_number(page: Int, index: Int) -> Int { (page - 1) * steps_per_page + index + 1 }
+
 // Pages are numbered from 1. A link with no steps has one page, which is empty.
 pub data LinkSummary {
   name: Text,

@@ -28,6 +28,20 @@ pub fn Event.is_anomaly(self) -> Bool {
   }
 }
 
+pub fn Event.frame(self) -> Size? {
+  match self {
+    :queued(frame, _) | :sent(frame, _) | :passed_on(frame, _) => frame
+    :held(frame) | :duplicate(frame) | :recv_beyond_window(frame) => frame
+    :acknowledged(frame) | :repeated_ack(frame) | :ack_stale(frame) | :ack_undelivered(frame) =>
+      frame
+    :timed_out(_) | :ack_unsent(_) | :recv_unsent(_) => none
+  }
+}
+
+pub fn Event.payload(self) -> Str? {
+  if self is :queued(_, text) | :sent(_, text) | :passed_on(_, text) { text } else { none }
+}
+
 // How many frames have got how far. The window holds the frames from `released` up to `sent`.
 pub data Progress { offered: Size = 0, sent: Size = 0, released: Size = 0, passed: Size = 0 }
 

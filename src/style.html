@@ -9,5 +9,9 @@ th, td { padding: 0.25rem 0.6rem; border-bottom: 1px solid #e4dfd8; text-align: 
 nav { display: flex; flex-wrap: wrap; gap: 0.3rem 1.2rem; margin: 0.8rem 0; }
 form { display: flex; flex-wrap: wrap; align-items: center; gap: 0.5rem 1.2rem; margin: 1rem 0; }
 .anomaly { color: #a11a1a; background: #fdeaea; }
+tr.timeout { background: #fff1d9; }
+tr:target { outline: 2px solid #1d5a96; }
+tr[id] td:not(:last-child) { white-space: nowrap; }
+code { white-space: pre-wrap; overflow-wrap: anywhere; }
 p.anomaly { padding: 0.6rem; }
 </style>

@@ -1,0 +1,88 @@
+// The page for one link, which shows a stretch of its steps.
+import markup
+import ./report { LinkSummary, step_number }
+import ./steps { Step }
+import ./wording
+
+pub data View { replay_id: Text, kiln: Text, link: LinkSummary, page: Int, steps: List<Step> }
+
+pub fn View.html(self) -> Html {
+  config = @link.config
+  overview: Html = """
+    <nav><a href="/replays/{@replay_id}">All links of this capture</a></nav>
+    <p>Window size {config.window}, timeout {config.timeout} ms.
+    The receiver passed on {@link.final.passed.with_commas()} of {@link.final.offered.with_noun("frame", "frames")},
+    with {@link.timeouts.with_noun("timeout", "timeouts")},
+    {@link.retransmissions.with_noun("retransmission", "retransmissions")}
+    and {@link.anomalies.with_noun("anomaly", "anomalies")}.</p>
+    """
+
+  if @steps.is_empty() {
+    return "{overview}<p>The capture has no traffic on this link.</p>"
+  }
+
+  rows = List.filled_by(@steps.size, index => @row(index))
+  """
+    {overview}
+    {@navigation()}
+    <table>
+    <tr><th>Step</th><th>Time (ms)</th><th>Line</th><th>Event</th><th>Seq</th><th>Frame</th>
+    <th>Window</th><th>Unacknowledged</th><th>Waiting</th><th>Detail</th></tr>
+    {rows}
+    </table>
+    {@navigation()}
+    """
+}
+
+fn View.navigation(self) -> Html {
+  last = @link.page_count()
+  anomalies = @link.pages_with_anomalies
+  timeouts = @link.pages_with_timeouts
+  links = [
+    page_link("First", if @page > 1 { 1 } else { none }),
+    page_link("Previous", if @page > 1 { @page - 1 } else { none }),
+    page_link("Next", if @page < last { @page + 1 } else { none }),
+    page_link("Last", if @page < last { last } else { none }),
+    page_link("Earlier anomalies", anomalies.last_where(page => page < @page)),
+    page_link("Later anomalies", anomalies.first_where(page => page > @page)),
+    page_link("Earlier timeouts", timeouts.last_where(page => page < @page)),
+    page_link("Later timeouts", timeouts.first_where(page => page > @page)),
+  ]
+
+  if last == 1 { "" } else { "<nav><span>Page {@page} of {last}</span>{links}</nav>" }
+}
+
+fn page_link(label: Str, page: Int?) -> Html {
+  if page is some(number) { "<a href='?page={number}'>{label}</a>" } else { "" }
+}
+
+fn View.row(self, index: Int) -> Html {
+  step = @steps[index]
+  config = @link.config
+  number = step_number(@page, index)
+  used = step.after.in_window()
+  class = if step.event.is_anomaly() {
+    "anomaly"
+  } else if step.event is :timed_out(_) {
+    "timeout"
+  } else {
+    "usual"
+  }
+
+  payload: Html = if step.event.payload() is some(text) { "<code>{text}</code> " } else { "" }
+  cells: List<Html> = [
+    "{number}",
+    "{step.at}",
+    wording.or_blank(step.line),
+    wording.name(step.event),
+    wording.or_blank(wording.number(step.event, config)),
+    wording.or_blank(step.event.frame()),
+    wording.window(step.after, config),
+  ].map(text => "<td>{text}</td>")
+
+  """
+    <tr id="step-{number}" class="{class}">{cells}
+    <td><meter max="{config.window}" value="{used}"></meter> {used} of {config.window}</td>
+    <td>{step.after.waiting()}</td><td>{payload}{wording.detail(step, config)}</td></tr>
+    """
+}

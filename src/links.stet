@@ -1,0 +1,30 @@
+// The routes for one link of a replay.
+import error
+import server/http { Anyone, Request, Response }
+import server/verbs { Verbs }
+import ./layout
+import ./link_page
+import ./report { LinkSummary }
+import ./state { database, State }
+
+pub fn add_routes(edit router: http.Router<()>) {
+  router.read("GET /replays/:id/links/:name", show)
+}
+
+// Returns the kiln's name and the link's summary, or fails with 404.
+fn find_link(state: State, id: Str, name: Str) -> (Text, LinkSummary) {
+  replay = error.found(state.replays.get(id))
+  (replay.kiln, error.found(replay.links.first_where(link => link.name == name)))
+}
+
+data Wanted is http.Query { page: Int = 1 }
+
+fn show(_: Anyone, request: Request, id: Str, name: Str, wanted: Wanted) -> Response {
+  view = database.read(request, state => {
+    (kiln, link) = find_link(state, id, name)
+    steps = error.found(state.pages.get((id, name, wanted.page)))
+    link_page.View { replay_id: id, kiln, link, page: wanted.page, steps }
+  })
+
+  layout.respond("{view.kiln}: {name}", view.html())
+}
