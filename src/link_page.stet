@@ -2,6 +2,7 @@
 import markup
 import ./report { LinkSummary, step_number }
 import ./steps { Step }
+import ./timeline
 import ./wording
 
 pub data View { replay_id: Text, kiln: Text, link: LinkSummary, page: Int, steps: List<Step> }
@@ -25,6 +26,7 @@ pub fn View.html(self) -> Html {
   """
     {overview}
     {@navigation()}
+    {timeline.figure(@steps, @page, config)}
     <table>
     <tr><th>Step</th><th>Time (ms)</th><th>Line</th><th>Event</th><th>Seq</th><th>Frame</th>
     <th>Window</th><th>Unacknowledged</th><th>Waiting</th><th>Detail</th></tr>

@@ -141,6 +141,7 @@ test "a link's page shows the window at each step, with timeouts and anomalies" 
       "10|130|9|sent|1|2|1|1 of 2|0|=1+1",
     ]
     expect anonymous().get("{address}/links/zone-1").body.contains(`id="step-8" class="anomaly"`)
+    expect anonymous().get("{address}/links/zone-1").body.count(`<a href="#step-`) == 10
     expect anonymous().get("{address}/links/flue").contains("no traffic on this link")
     for missing in ["zone", "zone-1?page=0", "zone-1?page=2"] {
       expect anonymous().get("{address}/links/{missing}").status() == 404

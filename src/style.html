@@ -14,4 +14,17 @@ tr:target { outline: 2px solid #1d5a96; }
 tr[id] td:not(:last-child) { white-space: nowrap; }
 code { white-space: pre-wrap; overflow-wrap: anywhere; }
 p.anomaly { padding: 0.6rem; }
+figure { margin: 1rem 0; }
+figcaption span { margin-left: 0.6rem; }
+svg { width: 100%; background: #fff; border: 1px solid #e4dfd8; font-size: 12px; }
+rect, circle { fill: currentColor; }
+rect { shape-rendering: crispEdges; }
+.clear { color: transparent; }
+.window { color: #c9dcef; }
+.resent { color: #f0a22e; }
+.alarm { color: #ee8f8f; }
+.sent { color: #1d5a96; }
+.passed { color: #23874b; }
+.acked { color: #8a3fa8; }
+.other { color: #6b655e; }
 </style>
