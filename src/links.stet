@@ -1,7 +1,10 @@
 // The routes for one link of a replay.
 import error
+import server/exports
 import server/http { Anyone, Request, Response }
+import server/sheets
 import server/verbs { Verbs }
+import ./event_sheet
 import ./layout
 import ./link_page
 import ./report { LinkSummary }
@@ -9,6 +12,10 @@ import ./state { database, State }
 
 pub fn add_routes(edit router: http.Router<()>) {
   router.read("GET /replays/:id/links/:name", show)
+  router.with(
+    exports.long,
+    group => group.stream("GET /replays/:id/links/:name/events.csv", download),
+  )
 }
 
 // Returns the kiln's name and the link's summary, or fails with 404.
@@ -27,4 +34,22 @@ fn show(_: Anyone, request: Request, id: Str, name: Str, wanted: Wanted) -> Resp
   })
 
   layout.respond("{view.kiln}: {name}", view.html())
+}
+
+fn download(_: Anyone, edit out: http.Stream, id: Str, name: Str) {
+  // One version of the state serves the whole download, so a deletion can't cut it short.
+  saved = database.state()
+  (_, link) = find_link(saved.value, id, name)
+  sheets.send(
+    database.upload_folder().path,
+    "console",
+    exports.File { name: "{name}-events.csv" },
+    event_sheet.with_header(),
+    saved,
+    (state, rows) => rows.of(state.pages.all().under((id, name)), ((_, _, page), steps, sheet) => {
+      event_sheet.add_page(edit sheet, page, steps, link.config)
+    }),
+    () => true,
+    edit out,
+  )
 }

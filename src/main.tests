@@ -1,4 +1,5 @@
 // These tests run the real server on a simulated network, disk and clock.
+import csv
 import multipart
 import tasks
 import server/scenarios { Reply, anonymous, power_loss, start }
@@ -166,5 +167,43 @@ test "a long link's pages have every step, and lead to its anomalies and timeout
     last = anonymous().get("{address}?page=3").body
     expect last.contains("?page=2'>Previous") and not last.contains("Next")
     expect not last.contains("Earlier") and not last.contains("Later")
+  })
+}
+
+// Returns the rows of a link's spreadsheet, with | between the cells.
+fn sheet_rows(link_address: Str) -> List<Text> {
+  reply = anonymous().get("{link_address}/events.csv")
+  expect reply.status() == 200 and reply.header("content-type").starts_with("text/csv")
+  csv.rows(reply.body.trim_prefix("\u{feff}"), ',').map(cells => cells.join("|"))
+}
+
+test "a link's events download as a spreadsheet, in which no payload is a formula" {
+  with_server(() => {
+    address = replay_of("K1", sample)
+    expect anonymous().get("{address}/links/zone-1").contains("{address}/links/zone-1/events.csv")
+    expect sheet_rows("{address}/links/zone-1") == [
+      "step|time_ms|line|event|seq|frame|payload|window|unacknowledged|waiting|timeouts|retransmissions|anomaly|detail",
+      "1|0|3|sent|255|0|1021 °C|255|1|0|0|0|no|",
+      "2|10|4|sent|0|1|<b>1024</b>|255 to 0|2|0|0|0|no|",
+      "3|20|5|queued|1|2|'=1+1|255 to 0|2|1|0|0|no|The window is full.",
+      "4|30|6|held|0|1||255 to 0|2|1|0|0|no|The receiver is waiting for frame 0 (seq 255).",
+      "5|100||timeout||||255 to 0|2|1|1|2|no|Retransmitted 255 to 0.",
+      "6|110|7|passed on|255|0|1021 °C|255 to 0|2|1|0|0|no|",
+      "7|110|7|passed on|0|1|<b>1024</b>|255 to 0|2|1|0|0|no|",
+      "8|120|8|ack of unsent frame|7|||255 to 0|2|1|0|0|yes|That frame hasn't been sent. Nothing was released.",
+      "9|130|9|ack|0|1||empty|0|1|0|0|no|",
+      "10|130|9|sent|1|2|'=1+1|1|1|0|0|0|no|",
+    ]
+    expect sheet_rows("{address}/links/flue").size == 1
+    expect anonymous().get("{address}/links/zone/events.csv").status() == 404
+  })
+}
+
+test "engineers who download a long link at once each get every step of it, and no other's" {
+  with_server(() => {
+    address = replay_of("K1", "{long_capture()}\nlink ab window=1 timeout=9\n1 ab send y")
+    for rows in tasks.map_index(6, _ => sheet_rows("{address}/links/a")) {
+      expect rows[1..].map(row => row.cut('|').0.to_int()) == List.filled_by(452, i => some(i + 1))
+    }
   })
 }
