@@ -2,7 +2,7 @@
 import csv
 import multipart
 import tasks
-import server/scenarios { Reply, anonymous, power_loss, start }
+import server/scenarios { Reply, anonymous, power_loss, start, wait }
 
 with scenarios
 
@@ -205,5 +205,44 @@ test "engineers who download a long link at once each get every step of it, and 
     for rows in tasks.map_index(6, _ => sheet_rows("{address}/links/a")) {
       expect rows[1..].map(row => row.cut('|').0.to_int()) == List.filled_by(452, i => some(i + 1))
     }
+  })
+}
+
+test "deleting a replay takes its pages and capture, and leaves another kiln's copy" {
+  with_server(() => {
+    (gone, kept) = (replay_of("K1", sample), replay_of("K2", sample))
+    expect anonymous().post("{gone}/delete", "", :form).status() == 303
+    expect anonymous().post("{gone}/delete", "", :form).status() == 404
+    wait(1h)
+    for path in ["", "/capture", "/links/zone-1", "/links/zone-1/events.csv"] {
+      expect anonymous().get("{gone}{path}").status() == 404
+      expect anonymous().get("{kept}{path}").status() == 200
+    }
+  })
+}
+
+test "another site's form can't delete a replay" {
+  with_server(() => {
+    address = replay_of("K1", sample)
+    forged =
+      anonymous().with_header("sec-fetch-site", "cross-site").post("{address}/delete", "", :form)
+    expect forged.status() == 403 and listed_count() == 1
+  })
+}
+
+test "a download that races a deletion is whole, or isn't found" {
+  with_server(() => {
+    address = replay_of("K1", long_capture())
+    whole = anonymous().get("{address}/links/a/events.csv").body
+    replies = simulate(only: [], () => tasks.map_index(2, i => {
+      if i == 0 {
+        anonymous().get("{address}/links/a/events.csv")
+      } else {
+        anonymous().post("{address}/delete", "", :form)
+      }
+    }))
+
+    expect replies[0].status() == 404 or replies[0].body == whole
+    expect replies[1].status() == 303
   })
 }

@@ -22,6 +22,10 @@ pub fn add_routes(edit router: http.Router<()>) {
   // The body has a little more than the capture: the kiln's name and the form's own framing.
   upload_limits = http.Options { max_body: max_capture_bytes + 65_536, memory: 1 << 30, cpu: 20s }
   router.with(upload_limits, group => group.write("POST /replays", upload))
+  router.with(
+    http.Options { memory: 1 << 30, cpu: 20s },
+    group => group.write("POST /replays/:id/delete", delete),
+  )
 }
 
 const replays_per_page = 50
@@ -109,6 +113,10 @@ fn show(_: Anyone, request: Request, id: Str) -> Response {
     <th>Timeouts</th><th>Retransmissions</th><th>Anomalies</th></tr>
     {replay.links.map(link => link_row(id, link))}
     </table>
+    <form method="post" action="/replays/{id}/delete">
+    <label><input type="checkbox" required> I no longer need this capture or its replay</label>
+    <button>Delete</button>
+    </form>
     """)
 }
 
@@ -131,4 +139,12 @@ fn download_capture(_: Anyone, edit out: http.Stream, request: Request, id: Str)
   file = error.found(database.read(request, state => state.replays.get(id))).capture
   folder = database.upload_folder()
   attachments.send(request, folder, file, "text/plain; charset=utf-8", "capture.txt", edit out)
+}
+
+fn delete(_: Anyone<NoLimit>, request: Request, id: Str) -> Response {
+  database.write(request, rules.no_caller(), (state, _) => {
+    if not state.replays.has(id) { fail error.not_found() }
+    state.remove_replay(id)
+    http.redirect("/")
+  })
 }

@@ -57,6 +57,12 @@ pub fn State.add_replay(
   id
 }
 
+// The capture's file goes too, since no other row holds it.
+pub fn State.remove_replay(edit self, id: Str) {
+  for key in @pages.all().under(id).keys() { @pages.remove(key) }
+  @replays.remove(id)
+}
+
 pub State is saved_state.Stored {
   keeps_files = true
 
