@@ -12,8 +12,11 @@ import ./state { database, State }
 
 pub fn add_routes(edit router: http.Router<()>) {
   router.read("GET /replays/:id/links/:name", show)
+
+  // The largest spreadsheet has millions of rows, which take longer than an export usually gets.
+  export_limits = http.Options { ..exports.long, cpu: 60s }
   router.with(
-    exports.long,
+    export_limits,
     group => group.stream("GET /replays/:id/links/:name/events.csv", download),
   )
 }
@@ -36,13 +39,14 @@ fn show(_: Anyone, request: Request, id: Str, name: Str, wanted: Wanted) -> Resp
   layout.respond("{view.kiln}: {name}", view.html())
 }
 
-fn download(_: Anyone, edit out: http.Stream, id: Str, name: Str) {
+fn download(_: Anyone, edit out: http.Stream, request: Request, id: Str, name: Str) {
   // One version of the state serves the whole download, so a deletion can't cut it short.
   saved = database.state()
   (_, link) = find_link(saved.value, id, name)
   sheets.send(
     database.upload_folder().path,
-    "console",
+    // A caller gets one export at a time. Nobody signs in, and engineers may share an address.
+    request.request_id(),
     exports.File { name: "{name}-events.csv" },
     event_sheet.with_header(),
     saved,

@@ -29,7 +29,10 @@ fn main() {
 
   // Check the settings first, since opening the data may upgrade it, and that can't be undone.
   http_config.validate(host)
-  with saved_state.Store = saved_state_disk.open(database) {
+
+  // A replay is saved in one change, and its steps can take ten times the room of its capture.
+  store_options = saved_state.Options { max_change_bytes: 256 << 20 }
+  with saved_state.Store = saved_state_disk.open(database, store_options) {
     cores.each(config.core_count(port), _ => {
       http.serve(
         host,

@@ -6,6 +6,7 @@ import unicode
 import server/attachments
 import server/http { Anyone, NoLimit, Request, Response }
 import server/rules
+import server/slots
 import server/verbs { Verbs }
 import ./layout
 import ./report { LinkSummary }
@@ -88,19 +89,27 @@ fn upload(_: Anyone<NoLimit>, request: Request, form: multipart.Form) -> Respons
     fail error.new(413, "A capture may have {max_capture_mib} MiB at most.")
   }
 
-  reports = request.compute(() => Frozen.of(report.of_capture(file.content)))
+  // A replay takes many times its capture's size in memory, so large ones take turns.
+  id = slots.run_when_free_by_size("replays", file.content.size, max_capture_bytes, 20s, () => {
+    replay_and_save(request, kiln, file.content)
+  }) else fail error.new(429, "Other captures are being replayed. Try again in a minute.")
+
+  http.redirect("/replays/{id}")
+}
+
+// Returns the replay's id.
+fn replay_and_save(request: Request, kiln: KilnName, contents: [u8]) -> Text {
+  reports = request.compute(() => Frozen.of(report.of_capture(contents)))
 
   // With no accounts, every capture counts against one quota.
-  id = attachments.create_many(
+  attachments.create_many(
     rules.no_caller(),
     "console",
     database.upload_folder(),
-    [file.content],
+    [contents],
     database,
     (state, tx, files) => state.add_replay(edit tx, kiln, files[0], reports.value),
   )
-
-  http.redirect("/replays/{id}")
 }
 
 fn show(_: Anyone, request: Request, id: Str) -> Response {
