@@ -1,0 +1,77 @@
+import csv
+import ./event_sheet
+import ./report
+
+fn view_of(capture: Str) -> View {
+  link = report.of_capture(capture)[0]
+  View { replay_id: "r", kiln: "K1", link: link.summary, page: 1, steps: link.pages[0] }
+}
+
+test "each kind of anomaly is marked and explained, and ordinary noise isn't marked" {
+  view = view_of("""
+    link a window=1 timeout=100 first=255
+    0 a send
+    0 a recv 255
+    0 a recv 255
+    0 a ack 255
+    0 a ack 255
+    0 a recv 0
+    0 a ack 0
+    0 a send
+    0 a ack 0
+    0 a ack 255
+    0 a send
+    350 a recv 1
+    """)
+
+  shown = view.steps.map(step => {
+    mark = if step.event.is_anomaly() { "!" } else { "" }
+    "{mark}{wording.name(step.event)}: {wording.detail(step, view.link.config)}"
+  })
+
+  expect shown == [
+    "sent: ",
+    "passed on: ",
+    "duplicate: The receiver already had it.",
+    "ack: ",
+    "repeated ack: Nothing was released.",
+    "!arrival of unsent frame: That frame hasn't been sent. It was dropped.",
+    "!ack of unsent frame: That frame hasn't been sent. Nothing was released.",
+    "sent: ",
+    "!ack of undelivered frame: Released, though the receiver is still waiting for frame 1 (seq 0).",
+    "!stale ack: A later frame was already acknowledged. Nothing was released.",
+    "sent: ",
+    "timeout: Retransmitted 1, 3 times, every 100 ms until 300 ms.",
+    "!arrival beyond window: The receiver is still waiting for frame 1 (seq 0). It was dropped.",
+  ]
+  expect view.html().text().count(`class="anomaly"`) == 5
+}
+
+type Nearby = Int where 0 <= it <= 9
+type Happening = send | recv(Nearby) | ack(Nearby) | pause(u16)
+
+test "any traffic can be shown, with a row and a column for each step" (
+  happenings: List<Happening>,
+  window: Nearby,
+) {
+  var capture = "link a window={window + 1} timeout=50 first=254\n", now = 0
+  for happening in happenings {
+    match happening {
+      :send => capture.add("{now} a send \"x\", <y>\n")
+      :recv(n) => capture.add("{now} a recv {(253 + n) % 256}\n")
+      :ack(n) => capture.add("{now} a ack {(253 + n) % 256}\n")
+      :pause(ms) => now += ms
+    }
+  }
+
+  view = view_of(capture)
+  html = view.html().into_text()
+  expect html.count(`<tr id="step-`) == view.steps.size
+  expect html.count(`<a href="#step-`) == view.steps.size
+  expect not html.contains("<y>") and not html.contains("='-")
+
+  var sheet = event_sheet.with_header()
+  event_sheet.add_page(edit sheet, 1, view.steps, view.link.config)
+  rows = csv.rows(sheet.take_text(), ',')
+  expect rows.size == view.steps.size + 1 and rows.all(row => row.size == rows[0].size)
+}
