@@ -24,7 +24,9 @@ pub fn respond(title: Str, content: Html, status: u16 = 200) -> Response {
 }
 
 // Shows a time to the second.
-pub fn time(moment: Moment) -> Text { "{Moment.from_seconds(moment.seconds())}" }
+pub fn time(moment: Moment) -> Text { "{moment.text()[..19].replace("T", " ")} UTC" }
+
+expect time(Moment.from_ms(90_061_500)) == "1970-01-02 01:01:01 UTC"
 
 // The callers are people with browsers, so a failure is a page too.
 pub fn error_page(_: Request, failure: error.Error) -> Response {

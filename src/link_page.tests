@@ -41,7 +41,7 @@ test "each kind of anomaly is marked and explained, and ordinary noise isn't mar
     "!ack of undelivered frame: Released, though the receiver is still waiting for frame 1 (seq 0).",
     "!stale ack: A later frame was already acknowledged. Nothing was released.",
     "sent: ",
-    "timeout: Retransmitted 1, 3 times, every 100 ms until 300 ms.",
+    "timeout: Retransmitted seq 1, 3 times, every 100 ms until 300 ms.",
     "!arrival beyond window: The receiver is still waiting for frame 1 (seq 0). It was dropped.",
   ]
   expect view.html().text().count(`class="anomaly"`) == 5

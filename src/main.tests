@@ -134,7 +134,7 @@ test "a link's page shows the window at each step, with timeouts and anomalies" 
       "2|10|4|sent|0|1|255 to 0|2 of 2|0|&lt;b&gt;1024&lt;/b&gt;",
       "3|20|5|queued|1|2|255 to 0|2 of 2|1|=1+1 The window is full.",
       "4|30|6|held|0|1|255 to 0|2 of 2|1|The receiver is waiting for frame 0 (seq 255).",
-      "5|100||timeout|||255 to 0|2 of 2|1|Retransmitted 255 to 0.",
+      "5|100||timeout|||255 to 0|2 of 2|1|Retransmitted seq 255 to 0.",
       "6|110|7|passed on|255|0|255 to 0|2 of 2|1|1021 °C",
       "7|110|7|passed on|0|1|255 to 0|2 of 2|1|&lt;b&gt;1024&lt;/b&gt;",
       "8|120|8|ack of unsent frame|7||255 to 0|2 of 2|1|That frame hasn&#39;t been sent. Nothing was released.",
@@ -187,7 +187,7 @@ test "a link's events download as a spreadsheet, in which no payload is a formul
       "2|10|4|sent|0|1|<b>1024</b>|255 to 0|2|0|0|0|no|",
       "3|20|5|queued|1|2|'=1+1|255 to 0|2|1|0|0|no|The window is full.",
       "4|30|6|held|0|1||255 to 0|2|1|0|0|no|The receiver is waiting for frame 0 (seq 255).",
-      "5|100||timeout||||255 to 0|2|1|1|2|no|Retransmitted 255 to 0.",
+      "5|100||timeout||||255 to 0|2|1|1|2|no|Retransmitted seq 255 to 0.",
       "6|110|7|passed on|255|0|1021 °C|255 to 0|2|1|0|0|no|",
       "7|110|7|passed on|0|1|<b>1024</b>|255 to 0|2|1|0|0|no|",
       "8|120|8|ack of unsent frame|7|||255 to 0|2|1|0|0|yes|That frame hasn't been sent. Nothing was released.",

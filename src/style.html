@@ -22,7 +22,7 @@ rect { shape-rendering: crispEdges; }
 .clear { color: transparent; }
 .window { color: #c9dcef; }
 .resent { color: #f0a22e; }
-.alarm { color: #ee8f8f; }
+.alarm { color: #e0303088; }
 .sent { color: #1d5a96; }
 .passed { color: #23874b; }
 .acked { color: #8a3fa8; }

@@ -11,6 +11,7 @@ const plot_left = 40.0
 const plot_top = 10.0
 const plot_width = 1_000.0
 const plot_height = 260.0
+const time_label_width = 130.0
 const most_time_labels = 7
 const most_frame_labels = 12
 
@@ -65,12 +66,13 @@ pub fn figure(shown: [Step], page: Int, config: Config) -> Html {
 }
 
 fn column(grid: Grid, index: Int, step: Step) -> Html {
-  backdrop_class = if step.event.is_anomaly() { "alarm" } else { "clear" }
+  // The overlay covers the whole column, so that a full window can't hide an anomaly.
+  overlay_class = if step.event.is_anomaly() { "alarm" } else { "clear" }
   band_class = if step.event is :timed_out(_) { "resent" } else { "window" }
-  backdrop = bar(grid, index, backdrop_class, grid.low, grid.high)
+  overlay = bar(grid, index, overlay_class, grid.low, grid.high)
   band = bar(grid, index, band_class, step.after.released, step.after.sent)
   dot: Html = if marked_frame(step) is some(frame) { mark(grid, index, step, frame) } else { "" }
-  "{backdrop}{band}{dot}"
+  "{band}{overlay}{dot}"
 }
 
 fn bar(grid: Grid, index: Int, class: Str, low: Size, high: Size) -> Html {
@@ -101,7 +103,9 @@ fn labels(grid: Grid, shown: [Step], config: Config) -> List<Html> {
   }
 
   for index in 0..shown.size by shown.size.ceil_div(most_time_labels) {
-    found.push("<text x='{units(grid.left(index))}' y='288'>{shown[index].at} ms</text>")
+    x = grid.left(index)
+    if x + time_label_width > plot_left + plot_width { break }
+    found.push("<text x='{units(x)}' y='288'>{shown[index].at} ms</text>")
   }
 
   found

@@ -10,7 +10,8 @@ test "the window, a retransmission and an anomaly are drawn over their frames" {
   expect svg.contains("<rect class='window' x='40.0' y='140.0' width='250.0' height='130.0'/>")
   expect svg.contains("<circle class='sent' cx='415.0' cy='75.0' r='5.0'/>")
   expect svg.contains("<rect class='resent' x='540.0' y='10.0' width='250.0' height='260.0'/>")
-  expect svg.contains("<rect class='alarm' x='790.0' y='10.0' width='250.0' height='260.0'/>")
+  full_column = "x='790.0' y='10.0' width='250.0' height='260.0'"
+  expect svg.contains("<rect class='window' {full_column}/><rect class='alarm' {full_column}/>")
   expect svg.contains("y='209.0'>255</text>") and svg.contains("y='79.0'>0</text>")
 }
 

@@ -40,8 +40,8 @@ pub fn detail(step: Step, config: Config) -> Text {
   match step.event {
     :sent(_, _) | :passed_on(_, _) | :acknowledged(_) => ""
     :queued(_, _) => "The window is full."
-    :timed_out(run) if run.count == 1 => "Retransmitted {window(step.after, config)}."
-    :timed_out(run) => "Retransmitted {window(step.after, config)}, {run.count} times, every {config.timeout} ms until {run.last_at} ms."
+    :timed_out(run) if run.count == 1 => "Retransmitted seq {window(step.after, config)}."
+    :timed_out(run) => "Retransmitted seq {window(step.after, config)}, {run.count} times, every {config.timeout} ms until {run.last_at} ms."
     :held(_) => "The receiver is waiting for {awaited(step, config)}."
     :duplicate(_) => "The receiver already had it."
     :repeated_ack(_) => "Nothing was released."
