@@ -27,3 +27,4 @@
 - A capture may have 1,000 links. A link's name has up to 64 letters, digits, `-` or `_`, a payload up to 1,024 bytes without the blanks around it, a time up to 15 digits, and a kiln's name up to 100 characters.
 - The stored captures may add up to 1 GiB. Large uploads take turns, and one that has waited 20 seconds gets 429.
 - In the spreadsheet, a payload that could run as a formula has a `'` before it.
+- A download of a spreadsheet fails if its replay is deleted before it ends.

@@ -1,6 +1,5 @@
 // The routes for one link of a replay.
 import error
-import server/exports
 import server/http { Anyone, Request, Response }
 import server/sheets
 import server/verbs { Verbs }
@@ -12,13 +11,7 @@ import ./state { database, State }
 
 pub fn add_routes(edit router: http.Router<()>) {
   router.read("GET /replays/:id/links/:name", show)
-
-  // The largest spreadsheet has millions of rows, which take longer than an export usually gets.
-  export_limits = http.Options { ..exports.long, cpu: 60s }
-  router.with(
-    export_limits,
-    group => group.stream("GET /replays/:id/links/:name/events.csv", download),
-  )
+  router.stream("GET /replays/:id/links/:name/events.csv", download)
 }
 
 // Returns the kiln's name and the link's summary, or fails with 404.
@@ -39,21 +32,18 @@ fn show(_: Anyone, request: Request, id: Str, name: Str, wanted: Wanted) -> Resp
   layout.respond("{view.kiln}: {name}", view.html())
 }
 
+// A sheet can have millions of rows, so it's sent a page at a time. A replay never changes, so the
+// pages fit together. If it's deleted meanwhile, the download fails.
 fn download(_: Anyone, edit out: http.Stream, request: Request, id: Str, name: Str) {
-  // One version of the state serves the whole download, so a deletion can't cut it short.
-  saved = database.state()
-  (_, link) = find_link(saved.value, id, name)
-  sheets.send(
-    database.upload_folder().path,
-    // A caller gets one export at a time. Nobody signs in, and engineers may share an address.
-    request.request_id(),
-    exports.File { name: "{name}-events.csv" },
-    event_sheet.with_header(),
-    saved,
-    (state, rows) => rows.of(state.pages.all().under((id, name)), ((_, _, page), steps, sheet) => {
+  (_, link) = database.read(request, state => find_link(state, id, name))
+  head = http.bytes(200, sheets.content_type, []).as_attachment("{name}-events.csv")
+  out.send_with(head, body => {
+    body.add("\u{feff}")  // Without this mark, Excel doesn't read the file as UTF-8.
+    var sheet = event_sheet.with_header()
+    for page in 1..=link.page_count() {
+      steps = error.found(database.read(request, state => state.pages.get((id, name, page))))
       event_sheet.add_page(edit sheet, page, steps, link.config)
-    }),
-    () => true,
-    edit out,
-  )
+      body.add(sheet.take_text())
+    }
+  })
 }
