@@ -170,6 +170,111 @@ test "a long link's pages have every step, and lead to its anomalies and timeout
   })
 }
 
+// Returns the text between each `opening` and the next `closing`.
+fn between(text: Str, opening: Str, closing: Str) -> List<Text> {
+  text.split_text(opening).list()[1..].map(rest => copy rest.cut_text(closing).0)
+}
+
+// Returns the rows of a page's table, headings included, with | between the cells and no tags.
+fn table_rows(address: Str) -> List<Text> {
+  between(anonymous().get(address).body, "<tr>", "</tr>").map(row => {
+    without_tags(row.replace("\n", "").replace("</th>", "|").replace("</td>", "|"))
+  })
+}
+
+test "each total is shown under its own name" {
+  // No two of link a's totals are equal. It releases 2 frames, and has 4 waiting and 6 in its
+  // window.
+  capture = """
+    link a window=6 timeout=100
+    link b window=9 timeout=50
+    {"0 a send\n".repeat(12)}
+    0 a recv 0
+    0 a recv 1
+    0 a recv 2
+    0 a ack 1
+    {"750 a ack 99\n".repeat(5)}
+    {"0 b recv 99\n".repeat(11)}
+    """
+
+  with_server(() => {
+    address = replay_of("K1", capture)
+    expect table_rows("/")[0] == "Kiln|Uploaded|Links|Anomalies|"
+    expect table_rows("/")[1].starts_with("K1|2027-03-01 09:00:")
+    expect table_rows("/")[1].ends_with(" UTC|2|16|")
+    expect table_rows(address) == [
+      "Link|Window size|Frames|Sent|Passed on|Timeouts|Retransmissions|Anomalies|",
+      "a|6|12|8|3|7|42|5|",
+      "b|9|0|0|0|0|0|11|",
+    ]
+
+    overview = between(anonymous().get("{address}/links/a").body, "<p>", "</p>")[0]
+    expect overview.lines() == [
+      "Window size 6, timeout 100 ms.",
+      "The receiver passed on 3 of 12 frames,",
+      "with 7 timeouts,",
+      "42 retransmissions",
+      "and 5 anomalies.",
+    ]
+  })
+}
+
+// Returns a capture whose link fills seven pages. Pages 1, 2, 5 and 7 begin with an anomaly, and
+// 3, 4 and 6 with a timeout. Every other step is a frame whose payload is that step's number.
+fn seven_pages() -> Text {
+  var capture = "link a window=1 timeout=10\n", now = 0
+  for step in 1..=1_400 {
+    match step {
+      1 | 201 | 801 | 1_201 => capture.add("{now} a ack 99\n")
+      401 | 601 | 1_001 => now += 10
+      else => capture.add("{now} a send <{step}>\n")
+    }
+  }
+
+  capture
+}
+
+test "each page leads to the nearest anomalies and timeouts on either side of it" {
+  with_server(() => {
+    address = "{replay_of("K1", seven_pages())}/links/a"
+    offered = List.filled_by(7, i => {
+      body = anonymous().get("{address}?page={i + 1}").body
+      [above, below] = between(body, "<nav><span>", "</nav>") else panic("there are two of them")
+      expect above == below and above.starts_with("Page {i + 1} of 7<")
+      between(above, "<a href='?page=", "</a>").map(link => link.replace("'>", " ")).join(", ")
+    })
+
+    expect offered == [
+      "2 Next, 7 Last, 2 Later anomalies, 3 Later timeouts",
+      "1 First, 1 Previous, 3 Next, 7 Last, 1 Earlier anomalies, 5 Later anomalies, 3 Later timeouts",
+      "1 First, 2 Previous, 4 Next, 7 Last, 2 Earlier anomalies, 5 Later anomalies, 4 Later timeouts",
+      "1 First, 3 Previous, 5 Next, 7 Last, 2 Earlier anomalies, 5 Later anomalies, 3 Earlier timeouts, 6 Later timeouts",
+      "1 First, 4 Previous, 6 Next, 7 Last, 2 Earlier anomalies, 7 Later anomalies, 4 Earlier timeouts, 6 Later timeouts",
+      "1 First, 5 Previous, 7 Next, 7 Last, 5 Earlier anomalies, 7 Later anomalies, 4 Earlier timeouts",
+      "1 First, 6 Previous, 5 Earlier anomalies, 6 Earlier timeouts",
+    ]
+  })
+}
+
+test "on every page, each column of the timeline names its step and leads to its row" {
+  with_server(() => {
+    address = "{replay_of("K1", long_capture())}/links/a"
+    for (page, first, count) in [(1, 1, 200), (2, 201, 200), (3, 401, 52)] {
+      body = anonymous().get("{address}?page={page}").body
+      numbers = List.filled_by(count, i => "{first + i}")
+      expect between(body, `<tr id="step-`, `"`) == numbers
+      expect between(body, `<a href="#step-`, `"`) == numbers
+
+      rows = shown_steps("{address}?page={page}").map(row => {
+        cells = row.split('|').list()
+        "{cells[0]}, {cells[1]} ms: {cells[3]}"
+      })
+
+      expect between(body, "<title>Step ", "</title>") == rows
+    }
+  })
+}
+
 // Returns the rows of a link's spreadsheet, with | between the cells.
 fn sheet_rows(link_address: Str) -> List<Text> {
   reply = anonymous().get("{link_address}/events.csv")
@@ -196,6 +301,26 @@ test "a link's events download as a spreadsheet, in which no payload is a formul
     ]
     expect sheet_rows("{address}/links/flue").size == 1
     expect anonymous().get("{address}/links/zone/events.csv").status() == 404
+  })
+}
+
+test "the pages and the spreadsheet have each step's own event, across page breaks" {
+  with_server(() => {
+    address = "{replay_of("K1", seven_pages())}/links/a"
+    on_pages = List.filled_by(7, i => shown_steps("{address}?page={i + 1}")).flat_map(rows => rows)
+    in_sheet = sheet_rows(address)[1..]
+    expect on_pages.size == 1_400 and in_sheet.size == 1_400
+    for index, shown in on_pages {
+      step = index + 1
+      (on_page, in_row) = match step {
+        1 | 201 | 801 | 1_201 => ("|ack of unsent frame|", "|ack of unsent frame|")
+        401 | 601 | 1_001 => ("|timeout|", "|timeout|")
+        else => ("|&lt;{step}&gt;", "|<{step}>|")
+      }
+
+      expect shown.starts_with("{step}|") and shown.contains(on_page)
+      expect in_sheet[index].starts_with("{step}|") and in_sheet[index].contains(in_row)
+    }
   })
 }
 
