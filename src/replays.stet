@@ -109,7 +109,13 @@ fn replay_and_save(request: Request, kiln: KilnName, contents: [u8]) -> Text {
     [contents],
     database,
     (state, tx, files) => state.add_replay(edit tx, kiln, files[0], reports.value),
-  )
+  ) catch error.Error { status: 403, .. } {
+    fail error.new(
+      403,
+      "There's no room for this capture. Delete some others first.",
+      code: "over_quota",
+    )
+  }
 }
 
 fn show(_: Anyone, request: Request, id: Str) -> Response {
