@@ -3,6 +3,7 @@ import csv
 import multipart
 import tasks
 import server/scenarios { Reply, anonymous, power_loss, start, wait }
+import server/slots
 
 with scenarios
 
@@ -99,6 +100,42 @@ test "whatever fails, an upload that was answered is kept, and a retry saves it 
     address = replay_of("K1", sample)
     expect listed_count() == 1
     expect anonymous().get("{address}/capture").body == sample
+  })
+}
+
+// Stands in for other uploads' replays, which leave one byte too little room for the sample's.
+fn while_busy(scene: fn()) {
+  most = 16 << 20
+  slots.run_when_free_by_size("replays", most - sample.size + 1, most, 1s, scene)
+    else panic("nothing else is being replayed")
+}
+
+test "an upload gets 429 once it has waited 20 seconds for its turn"
+    with slots.Slots = slots.SlotTable.new() {
+  with_server(() => while_busy(() => {
+    began = Clock.monotonic()
+    refused = upload("K1", sample)
+    expect refused.status() == 429 and refused.contains("Try again in a minute.")
+    expect 20s <= Clock.monotonic() - began < 21s
+    expect listed_count() == 0
+
+    // This is a byte shorter, so it needn't wait.
+    expect upload("K1", sample.replace("1021", "999")).status() == 303
+  }))
+}
+
+test "an upload whose turn comes in time is saved" with slots.Slots = slots.SlotTable.new() {
+  with_server(() => {
+    began = Clock.monotonic()
+    _ = tasks.all(
+      () => while_busy(() => wait(19s)),
+      () => {
+        wait(100ms)
+        expect upload("K1", sample).status() == 303 and Clock.monotonic() - began >= 19s
+      },
+    )
+
+    expect listed_count() == 1
   })
 }
 

@@ -57,7 +57,15 @@ expect "its rows" $((steps + 1)) "$(wc -l <reply)"
 
 expect "the capture" 200 "$(status "$replay/capture")"
 cmp reply capture.txt
-expect "the deletion" 303 "$(status -X POST "$replay/delete")"
+
+# The replay is deleted during a download, which mustn't pass for a whole spreadsheet. curl exits
+# with 18 for a reply that's cut short.
+{ curl -s "$replay/links/a/events.csv" && echo 0 >download.status || echo $? >download.status; } | {
+  read -r _
+  expect "the deletion" 303 "$(status -X POST "$replay/delete")"
+  cat >/dev/null
+}
+expect "the interrupted download" 18 "$(cat download.status)"
 
 echo >>capture.txt
 expect "one byte more" 413 "$(status -F kiln=K1 -F capture=@capture.txt "$URL/replays")"
