@@ -1,11 +1,20 @@
 // Replays one link's records through a retransmitter and a receiver.
 import ./capture { LinkTraffic, Record }
 import ./receiver { Receiver }
+import ./replay_rules {
+  Duty, History, duty_after, every_record_is_answered, has_answer, history, is_faithful,
+}
 import ./retransmitter { Millis, Retransmitter }
 import ./steps { Event, Progress, Step, may_follow, passed_frames, progress_before }
 
 // `ends_at` is the end of the whole capture, so a link that falls silent goes on timing out.
 pub fn replay(traffic: LinkTraffic, ends_at: Millis) -> List<Step> {
+  // Each step is the one that the capture calls for next, and none is left out at the end.
+  claim is_faithful(traffic, ends_at, result) and duty_after(traffic, ends_at, result) is :stop
+
+  // No record is ignored, and no acknowledgment is misread.
+  claim every record in traffic.records { has_answer(record, traffic.config, result) }
+
   // A frame is released or passed on only after the step that sent it.
   claim every i in 0..result.size { may_follow(progress_before(result, i), result[i]) }
 
@@ -20,9 +29,15 @@ pub fn replay(traffic: LinkTraffic, ends_at: Millis) -> List<Step> {
   var link = Link {
     sender: Retransmitter(traffic.config),
     receiver: Receiver(traffic.config.window),
+    traffic: proof_only(traffic),
+    ends_at: proof_only(ends_at),
   }
 
-  for record in traffic.records {
+  for done, record in traffic.records {
+    invariant link.past().records_done == done
+      and link.traffic == traffic
+      and link.ends_at == ends_at
+
     link.run_timer(record.at)
     match record.traffic {
       :send(payload) => link.offer(record, payload)
@@ -32,6 +47,7 @@ pub fn replay(traffic: LinkTraffic, ends_at: Millis) -> List<Step> {
   }
 
   link.run_timer(ends_at)
+  proof every_record_is_answered(traffic, ends_at, link.steps)
   take link.steps
 }
 
@@ -40,6 +56,8 @@ type Link {
   receiver: Receiver,
   payloads: List<Text> = [],  // by frame
   steps: List<Step> = [],
+  traffic: ProofOnly<LinkTraffic>,
+  ends_at: ProofOnly<Millis>,
 }
   claim @payloads.size == @sender.offered
   claim @receiver.passed <= @sender.sent and every frame in @receiver.held { frame < @sender.sent }
@@ -49,7 +67,35 @@ type Link {
     0 <= each.after.sent - each.after.released <= @sender.config.window
   }
   claim passed_frames(@steps) == range_list(0, @receiver.passed)
+  claim @sender.config == @traffic.config and @receiver.window == @traffic.config.window
+  claim is_faithful(@traffic, @ends_at, @steps)
+  claim agrees(history(@traffic, @ends_at, @steps), @sender, @receiver, @payloads)
+  // Between records, nothing is left to pass on or to send.
+  claim not @receiver.held.has(@receiver.passed)
+  claim @sender.sent == @sender.offered or @sender.sent - @sender.released == @sender.config.window
   claim every method { @sender.config == old @sender.config }
+  claim every method {
+    identical(@traffic, old @traffic) and @ends_at == old @ends_at
+  }
+
+// Whether the two ends are in the state that the steps describe.
+spec fn agrees(past: History, sender: Retransmitter, receiver: Receiver, payloads: [Text]) -> Bool {
+  past.progress == progress(sender, receiver)
+    and past.timer_started == sender.timer_started
+    and past.payloads == payloads
+    and (every frame in receiver.held { past.came_early.has(frame) })
+    and every frame in past.came_early {
+      frame < receiver.passed or (0 <= frame < sender.sent and receiver.held.has(frame))
+    }
+}
+
+// Whether the last step came of this record, and no other has been acted on since `before`.
+spec fn follows(past: History, record: Record, before: History) -> Bool {
+  past.records_done == before.records_done + 1 and past.at == record.at and past.line == record.line
+}
+
+spec fn Link.past(self) -> History { history(@traffic, @ends_at, @steps) }
+spec fn Link.duty(self) -> Duty { duty_after(@traffic, @ends_at, @steps) }
 
 fn progress(sender: Retransmitter, receiver: Receiver) -> Progress {
   Progress {
@@ -65,12 +111,19 @@ fn step(cause: Record, take event: Event, sender: Retransmitter, receiver: Recei
 }
 
 fn Link.run_timer(edit self, now: Millis) {
+  proved require now == (@traffic.records.get(@past().records_done)?.at else @ends_at)
+  claim @past().records_done == (old self).past().records_done
+  claim @duty() is :act_on(_) | :stop
+
   run = @sender.run_timer(now) else return
   after = progress(@sender, @receiver)
   @steps.push(Step { at: run.first_at, line: none, event: :timed_out(run), after })
 }
 
 fn Link.offer(edit self, record: Record, payload: Str) {
+  proved require @duty() == :act_on(record) and record.traffic is :send(text) and text == payload
+  claim @past().records_done == (old self).past().records_done + 1
+
   frame = @sender.offered
   @sender.offer()
   @payloads.push(payload)
@@ -84,6 +137,9 @@ fn Link.offer(edit self, record: Record, payload: Str) {
 }
 
 fn Link.receive(edit self, record: Record, number: u8) {
+  proved require @duty() == :act_on(record) and record.traffic is :recv(named) and named == number
+  claim @past().records_done == (old self).past().records_done + 1
+
   frame = @sender.frame_numbered(number)
     else return @steps.push(step(record, :recv_unsent(number), @sender, @receiver))
 
@@ -93,12 +149,28 @@ fn Link.receive(edit self, record: Record, number: u8) {
     :accepted if frame > @receiver.passed =>
       @steps.push(step(record, :held(frame), @sender, @receiver))
     :accepted => while @receiver.pass_next() is some(next) {
+      invariant is_faithful(@traffic, @ends_at, @steps)
+      invariant history(@traffic, @ends_at, @steps).progress == progress(@sender, @receiver)
+      invariant if @steps.size == (old @steps).size {
+        @steps == old @steps
+          and @receiver.passed == frame
+          and @receiver.held.has(frame)
+          and (every other in @receiver.held { other == frame or (old @receiver.held).has(other) })
+          and every other in old @receiver.held { @receiver.held.has(other) }
+      } else {
+        agrees(history(@traffic, @ends_at, @steps), @sender, @receiver, @payloads)
+          and follows(history(@traffic, @ends_at, @steps), record, (old self).past())
+      }
+
       @steps.push(step(record, :passed_on(next, @payloads[next]), @sender, @receiver))
     }
   }
 }
 
 fn Link.acknowledge(edit self, record: Record, number: u8) {
+  proved require @duty() == :act_on(record) and record.traffic is :ack(named) and named == number
+  claim @past().records_done == (old self).past().records_done + 1
+
   event: Event = match @sender.acknowledge(number, record.at) {
     // The controller can't tell that such a frame never got through, and releases it for good.
     :released(frame) if frame >= @receiver.passed => :ack_undelivered(frame)
@@ -110,6 +182,10 @@ fn Link.acknowledge(edit self, record: Record, number: u8) {
 
   @steps.push(step(record, event, @sender, @receiver))
   while @sender.send_next(record.at) is some(frame) {
+    invariant is_faithful(@traffic, @ends_at, @steps)
+    invariant agrees(history(@traffic, @ends_at, @steps), @sender, @receiver, @payloads)
+    invariant follows(history(@traffic, @ends_at, @steps), record, (old self).past())
+
     @steps.push(step(record, :sent(frame, @payloads[frame]), @sender, @receiver))
   }
 }

@@ -62,6 +62,14 @@ test "a frame that's released without arriving leaves a gap that no later frame 
   expect not found.any(event => event is :passed_on(_, _))
 }
 
+test "an acknowledgment of a frame that's held behind a gap is an anomaly" {
+  found = steps_of("window=2 timeout=100", "0 a send p\n0 a send q\n1 a recv 1\n2 a ack 1")
+  after = Progress { offered: 2, sent: 2, released: 2, passed: 0 }
+  expect found[2].event == :held(1)
+  expect found[3..] == [Step { at: 2, line: 5, event: :ack_undelivered(1), after }]
+  expect found[3].event.is_anomaly()
+}
+
 test "a timeout comes before a record with the same time" {
   found = events_of("window=1 timeout=100", "0 a send p\n1 a recv 0\n100 a ack 0")
   expect found[2..]

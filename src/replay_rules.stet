@@ -1,0 +1,221 @@
+// What a link's replay has to be, for the claims on `link.replay`. These rules read only the
+// capture and the steps. They share no code with the retransmitter or the receiver, and mustn't, or
+// one slip would change both.
+import ./capture { LinkTraffic, Record }
+import ./retransmitter { Config }
+import ./steps { Progress, Step, may_follow, progress_before }
+
+// What the steps so far say about a link.
+pub spec data History {
+  records_done: Int = 0,
+  progress: Progress = Progress {},
+  payloads: List<Text> = [],   // by frame
+  came_early: List<Int> = [],  // every frame that the receiver has held
+  timer_started: Int = 0,
+  at: Int = 0,         // of the last step
+  line: Size? = none,  // of the last step
+}
+
+// What a replay has to do next.
+pub spec type Duty = pass_on | send | time_out(until: Int) | act_on(Record) | stop
+
+// A record's consequences come first, then any timeouts up to the next record, and then that
+// record.
+pub spec fn next_duty(traffic: LinkTraffic, ends_at: Int, past: History) -> Duty {
+  Progress { offered, sent, released, passed } = past.progress
+  if past.came_early.has(passed) { return :pass_on }
+  if sent < offered and sent - released < traffic.config.window { return :send }
+
+  record = traffic.records.get(past.records_done)
+  until = if record is some(next) { Int(next.at) } else { ends_at }
+  if released < sent and past.timer_started + traffic.config.timeout <= until {
+    return :time_out(until)
+  }
+
+  if record is some(next) { :act_on(next) } else { :stop }
+}
+
+// Whether a step does its duty. How far it moves the frames is left to `steps.may_follow`.
+pub spec fn fulfills(step: Step, duty: Duty, config: Config, past: History) -> Bool {
+  is_consequence = step.at == past.at and step.line == past.line
+  is_offer = duty is :act_on(record) and record.traffic is :send(_)
+  step.after.offered == past.progress.offered + (if is_offer { 1 } else { 0 }) and match duty {
+    :pass_on => is_consequence and passes_next_on(step, past)
+    :send => is_consequence
+      and step.event is :sent(frame, payload)
+      and frame == past.progress.sent
+      and past.payloads.get(frame) == some(payload)
+    :time_out(until) => step.line is none
+      and step.event is :timed_out(run)
+      and step.at == run.first_at
+      and run.first_at == past.timer_started + config.timeout
+      and run.last_at == past.timer_started + run.count * config.timeout
+      and run.last_at <= until < run.last_at + config.timeout
+    :act_on(record) => step.at == record.at and step.line == record.line and match record.traffic {
+      :send(payload) => answers_send(step, payload, config, past.progress)
+      :recv(number) => answers_recv(step, number, config, past)
+      :ack(number) => answers_ack(step, number, config, past.progress)
+    }
+    :stop => false
+  }
+}
+
+pub spec fn passes_next_on(step: Step, past: History) -> Bool {
+  step.event is :passed_on(frame, payload)
+    and frame == past.progress.passed
+    and past.payloads.get(frame) == some(payload)
+}
+
+pub spec fn answers_send(step: Step, payload: Text, config: Config, before: Progress) -> Bool {
+  if before.sent - before.released < config.window {
+    step.event == :sent(before.offered, payload)
+  } else {
+    step.event == :queued(before.offered, payload)
+  }
+}
+
+// Returns the frame that has a number, among the last 128 sent and the 128 after them. Early in a
+// link it may be negative, and then there's no such frame.
+pub spec fn frame_named(number: u8, config: Config, sent: Int) -> Int {
+  claim sent - 128 <= result < sent + 128 and (config.first + result).floor_mod(256) == number
+
+  oldest = sent - 128
+  oldest + (number - config.first - oldest).floor_mod(256)
+}
+
+pub spec fn answers_recv(step: Step, number: u8, config: Config, past: History) -> Bool {
+  Progress { sent, passed, .. } = past.progress
+  frame = frame_named(number, config, sent)
+  if not (0 <= frame < sent) { return step.event == :recv_unsent(number) }
+  if frame < passed or past.came_early.has(frame) {
+    return step.event is :duplicate(named) and named == frame
+  }
+
+  if frame == passed { return passes_next_on(step, past) }
+  if frame < passed + config.window { return step.event is :held(named) and named == frame }
+  step.event is :recv_beyond_window(named) and named == frame
+}
+
+pub spec fn answers_ack(step: Step, number: u8, config: Config, before: Progress) -> Bool {
+  frame = frame_named(number, config, before.sent)
+  if not (0 <= frame < before.sent) { return step.event == :ack_unsent(number) }
+  if frame < before.released - 1 { return step.event is :ack_stale(named) and named == frame }
+  if frame == before.released - 1 { return step.event is :repeated_ack(named) and named == frame }
+  if frame < before.passed { return step.event is :acknowledged(named) and named == frame }
+  step.event is :ack_undelivered(named) and named == frame
+}
+
+pub spec fn history(traffic: LinkTraffic, ends_at: Int, steps: [Step]) -> History {
+  step = steps.last() else return History {}
+  past = history(traffic, ends_at, steps[..steps.size - 1])
+  var now = History { ..past, progress: step.after, at: step.at, line: step.line }
+  if next_duty(traffic, ends_at, past) is :act_on(record) {
+    now.records_done += 1
+    if record.traffic is :send(payload) { now.payloads = past.payloads + [payload] }
+  }
+
+  match step.event {
+    :held(frame) => now.came_early = past.came_early + [frame]
+    :sent(_, _) if past.progress.sent == past.progress.released => now.timer_started = step.at
+    :acknowledged(_) | :ack_undelivered(_) => now.timer_started = step.at
+    :timed_out(run) => now.timer_started = run.last_at
+    else => {}
+  }
+
+  now
+}
+
+// Whether each step does what was due after those before it.
+pub spec fn is_faithful(traffic: LinkTraffic, ends_at: Int, steps: [Step]) -> Bool {
+  step = steps.last() else return true
+  earlier = steps[..steps.size - 1]
+  past = history(traffic, ends_at, earlier)
+  is_faithful(traffic, ends_at, earlier)
+    and fulfills(step, next_duty(traffic, ends_at, past), traffic.config, past)
+}
+
+pub spec fn duty_after(traffic: LinkTraffic, ends_at: Int, steps: [Step]) -> Duty {
+  next_duty(traffic, ends_at, history(traffic, ends_at, steps))
+}
+
+// The rest is what an engineer relies on, worded without the rules above, as a check on them.
+
+// Whether some step is at the record's line and time, and reads it rightly if it's an
+// acknowledgment.
+pub spec fn has_answer(record: Record, config: Config, steps: [Step]) -> Bool {
+  any i in 0..steps.size {
+    is_answer(record, config, progress_before(steps, i), steps[i])
+  }
+}
+
+pub spec fn is_answer(record: Record, config: Config, before: Progress, step: Step) -> Bool {
+  step.line == record.line
+    and step.at == record.at
+    and if record.traffic is :ack(number) {
+      reads_ack(number, config.first, before, step)
+    } else {
+      true
+    }
+}
+
+pub spec fn is_numbered(frame: Int, first: u8, number: u8) -> Bool {
+  opaque
+  (first + frame) % 256 == number
+}
+
+pub spec fn reads_ack(number: u8, first: u8, before: Progress, step: Step) -> Bool {
+  // It releases the frame that it names, and is an anomaly just if that hasn't been passed on.
+  releases = every frame in before.released..before.sent {
+    if is_numbered(frame, first, number) {
+      step.after.released == frame + 1 and step.event.is_anomaly() == (frame >= before.passed)
+    }
+  }
+
+  names_no_sent_frame = every frame in max(before.sent - 128, 0)..before.sent {
+    not is_numbered(frame, first, number)
+  }
+
+  is_reported = step.event is :ack_unsent(_) and step.event.is_anomaly() and step.after == before
+  releases and is_reported == names_no_sent_frame
+}
+
+proof fn ack_is_read(number: u8, config: Config, before: Progress, step: Step) {
+  require answers_ack(step, number, config, before) and may_follow(before, step)
+  require step.after.offered == before.offered and before.sent - before.released <= config.window
+  claim reads_ack(number, config.first, before, step)
+
+  named = frame_named(number, config, before.sent)
+  prove every frame in max(before.sent - 128, 0)..before.sent {
+    is_numbered(frame, config.first, number) == (frame == named)
+  }
+
+  if 0 <= named < before.sent { prove is_numbered(named, config.first, number) }
+}
+
+pub proof fn every_record_is_answered(traffic: LinkTraffic, ends_at: Int, steps: [Step]) {
+  require is_faithful(traffic, ends_at, steps)
+  require every i in 0..steps.size { may_follow(progress_before(steps, i), steps[i]) }
+  require every each in steps {
+    0 <= each.after.sent - each.after.released <= traffic.config.window
+  }
+
+  claim 0 <= history(traffic, ends_at, steps).records_done <= traffic.records.size
+  claim every done in 0..history(traffic, ends_at, steps).records_done {
+    has_answer(traffic.records[done], traffic.config, steps)
+  }
+
+  step = steps.last() else return
+  earlier = steps[..steps.size - 1]
+  every_record_is_answered(traffic, ends_at, earlier)
+  past = history(traffic, ends_at, earlier)
+  prove past.progress == progress_before(steps, earlier.size)
+  prove every record: Record {
+    if has_answer(record, traffic.config, earlier) { has_answer(record, traffic.config, steps) }
+  }
+
+  if next_duty(traffic, ends_at, past) is :act_on(record) {
+    if record.traffic is :ack(number) { ack_is_read(number, traffic.config, past.progress, step) }
+    prove is_answer(record, traffic.config, past.progress, step)
+    prove has_answer(record, traffic.config, steps)
+  }
+}
