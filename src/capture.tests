@@ -88,3 +88,47 @@ test "any other line is read or refused" (line: List<u8>) {
   message = refusal(concat([declaration, each("", "link ", "1 a "), line]))
   expect message == "accepted" or message.starts_with("Line ")
 }
+
+type Which = Int where 0 <= it <= 2
+type Written = send(number: u8) | recv(u8) | ack(u8) | comment | pause(u32)
+
+test "a capture reads back as it was written" (
+  configs: [Config; 3],
+  lines: List<(Which, Written)>,
+) {
+  // The names are the longest, the one that's a keyword, and one that could be a time.
+  names = ["n".repeat(64), "link", "7"]
+  var text = "", line = 0, clocks = [0; 3], written = Capture {}
+  for at, config in configs {
+    text.add(
+      "link {names[at]} first={config.first} window={config.window} timeout={config.timeout}\n"
+    )
+    line += 1
+    written.links[names[at]] = LinkTraffic { config }
+  }
+
+  for (which, what) in lines {
+    (words, traffic): (Text, Traffic) = match what {
+      :send(number) => ("send #{number} ack", :send("#{number} ack"))
+      :recv(number) => ("recv {number}", :recv(number))
+      :ack(number) => ("ack {number}", :ack(number))
+      :comment => {
+        text.add("# 0 link ack 0\n\n")
+        line += 2
+        continue
+      }
+      :pause(ms) => {
+        clocks[which] += ms
+        continue
+      }
+    }
+
+    text.add("{clocks[which]} {names[which]} {words}\n")
+    line += 1
+    edit link = written.links.get(names[which]) else panic("it's declared")
+    link.records.push(Record { line, at: clocks[which], traffic })
+    written.ends_at = max(written.ends_at, clocks[which])
+  }
+
+  expect parse(text) == written
+}

@@ -81,6 +81,29 @@ test "a bad upload is explained, and nothing is saved" {
   })
 }
 
+test "a kiln's name may have 100 characters, without the blanks around it" {
+  with_server(() => {
+    name = "窯".repeat(100)
+    address = replay_of(" {name} ", sample)
+    expect anonymous().get(address).body.contains("<h1>{name}</h1>")
+    expect replay_of(name, sample) == address
+    expect post_form([:file("capture", "capture.txt", "text/plain", sample.bytes)]).status() == 400
+  })
+}
+
+test "a kiln's second capture gets a replay of its own, and leaves the first as it was" {
+  with_server(() => {
+    first = replay_of("K1", sample)
+    sheet = sheet_rows("{first}/links/zone-1")
+    longer = "{sample}\n140 zone-1 ack 1"
+    second = replay_of("K1", longer)
+    expect sheet_rows("{first}/links/zone-1") == sheet
+    expect sheet_rows("{second}/links/zone-1").size == sheet.size + 1
+    expect anonymous().get("{first}/capture").body == sample
+    expect anonymous().get("{second}/capture").body == longer
+  })
+}
+
 test "two uploads of a capture at once share a replay, unless they're for different kilns" {
   with_server(() => {
     kilns = ["K1", "K1", "K2"]
@@ -100,6 +123,19 @@ test "whatever fails, an upload that was answered is kept, and a retry saves it 
     address = replay_of("K1", sample)
     expect listed_count() == 1
     expect anonymous().get("{address}/capture").body == sample
+    expect sheet_rows("{address}/links/zone-1").size == 11
+  })
+}
+
+test "whatever fails, a deletion takes all of a replay or none of it" {
+  with_server(() => {
+    address = replay_of("K1", sample)
+    reply = simulate(() => anonymous().post("{address}/delete", "", :form))
+    paths = ["", "/capture", "/links/zone-1", "/links/flue/events.csv"]
+    statuses = paths.map(path => anonymous().get("{address}{path}").status())
+    is_kept = listed_count() == 1
+    expect statuses == List.filled(4, if is_kept { 200 } else { 404 })
+    expect not (is_kept and reply.end is :status(303))
   })
 }
 
