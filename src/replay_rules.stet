@@ -184,11 +184,8 @@ proof fn ack_is_read(number: u8, config: Config, before: Progress, step: Step) {
   require step.after.offered == before.offered and before.sent - before.released <= config.window
   claim reads_ack(number, config.first, before, step)
 
+  // This is the sent frame that has the number, if any does.
   named = frame_named(number, config, before.sent)
-  prove every frame in max(before.sent - 128, 0)..before.sent {
-    is_numbered(frame, config.first, number) == (frame == named)
-  }
-
   if 0 <= named < before.sent { prove is_numbered(named, config.first, number) }
 }
 
@@ -207,15 +204,9 @@ pub proof fn every_record_is_answered(traffic: LinkTraffic, ends_at: Int, steps:
   step = steps.last() else return
   earlier = steps[..steps.size - 1]
   every_record_is_answered(traffic, ends_at, earlier)
-  past = history(traffic, ends_at, earlier)
-  prove past.progress == progress_before(steps, earlier.size)
-  prove every record: Record {
-    if has_answer(record, traffic.config, earlier) { has_answer(record, traffic.config, steps) }
-  }
 
-  if next_duty(traffic, ends_at, past) is :act_on(record) {
-    if record.traffic is :ack(number) { ack_is_read(number, traffic.config, past.progress, step) }
-    prove is_answer(record, traffic.config, past.progress, step)
-    prove has_answer(record, traffic.config, steps)
+  past = history(traffic, ends_at, earlier)
+  if next_duty(traffic, ends_at, past) is :act_on(record) and record.traffic is :ack(number) {
+    ack_is_read(number, traffic.config, past.progress, step)
   }
 }

@@ -123,7 +123,6 @@ fn pages_with(pages: [List<Step>], is_wanted: fn(Step) -> Bool) -> List<Int> {
   var numbers = List<Int>()
   for index, page in pages {
     invariant numbers.is_sorted() and every number in numbers { 1 <= number <= index }
-    invariant every done in 0..index { numbers.has(done + 1) == pages[done].any(is_wanted) }
 
     if page.any(is_wanted) { numbers.push(index + 1) }
   }

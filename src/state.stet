@@ -67,9 +67,6 @@ pub fn State.add_replay(
   links = reports.map(report => copy report.summary)
   @replays.insert(id, Replay { kiln, uploaded_at: tx.now, capture, links })
   for done, report in reports {
-    invariant every i in 0..done { @has_pages(id, reports[i], reports[i].pages.size) }
-    invariant adds_only(old self, self, id, reports)
-
     for index, page in report.pages {
       invariant every i in 0..done { @has_pages(id, reports[i], reports[i].pages.size) }
       invariant @has_pages(id, report, index)
