@@ -47,6 +47,17 @@ test "each kind of anomaly is marked and explained, and ordinary noise isn't mar
   expect view.html().text().count(`class="anomaly"`) == 5
 }
 
+test "a timeout's row is marked, and each row's meter shows how full the window is" {
+  html = view_of("link a window=3 timeout=10\n0 a send\n0 a send\n15 a ack 9").html().into_text()
+  rows = html.split_text(`<tr id="step-`).list()[1..]
+  expected = [("usual", 1), ("usual", 2), ("timeout", 2), ("anomaly", 2)]
+  expect rows.size == expected.size
+  for at, (class, used) in expected {
+    expect rows[at].starts_with("{at + 1}\" class=\"{class}\"")
+    expect rows[at].contains("<meter max=\"3\" value=\"{used}\">")
+  }
+}
+
 type Nearby = Int where 0 <= it <= 9
 type Happening = send | recv(Nearby) | ack(Nearby) | pause(u16)
 

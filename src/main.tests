@@ -377,6 +377,17 @@ test "a link's events download as a spreadsheet, in which no payload is a formul
   })
 }
 
+test "a spreadsheet is a named download in UTF-8, with a run of timeouts counted in one row" {
+  with_server(() => {
+    capture = "link a window=3 timeout=10\n0 a send\n0 a send\n45 a recv 0"
+    address = "{replay_of("K1", capture)}/links/a"
+    reply = anonymous().get("{address}/events.csv")
+    expect reply.header("content-disposition").starts_with(`attachment; filename="a-events.csv"`)
+    expect reply.body.starts_with("\u{feff}step,")
+    expect sheet_rows(address)[3].starts_with("3|10||timeout||||0 to 1|2|0|4|8|no|")
+  })
+}
+
 test "the pages and the spreadsheet have each step's own event, across page breaks" {
   with_server(() => {
     address = "{replay_of("K1", seven_pages())}/links/a"
