@@ -15,7 +15,7 @@
 
 ## Other rules
 - A sequence number means the frame that has it among the last 128 sent. Any other is of an unsent frame, even one just before a link's `first`.
-- Five things are anomalies: an acknowledgment of an unsent frame, one older than the last, one of a frame that the receiver hasn't passed on, the arrival of an unsent frame, and an arrival beyond the receiver's window. A repeated acknowledgment or a duplicate frame isn't.
+- Five things are anomalies: an acknowledgment of an unsent frame, one older than the last, one of a frame that the receiver hasn't passed on, the arrival of an unsent frame, and an arrival beyond the receiver's window. A duplicate frame isn't, and nor is a repeated acknowledgment, even of a frame that hasn't been passed on.
 - An acknowledgment of a sent frame that the receiver hasn't passed on still releases it, since a controller can't tell. No other anomaly changes anything.
 - The receiver's window is the size of the controller's. It waits at a gap for good, and doesn't take a frame 256 later for the missing one.
 - A frame that finds the window full is queued, and is sent as soon as there's room.
@@ -25,6 +25,7 @@
 - A capture with a bad line is refused whole, and the first such line is named.
 - Uploading the same bytes under the same kiln name leads to the replay that's already there.
 - A capture may have 1,000 links. A link's name has up to 64 letters, digits, `-` or `_`, a payload up to 1,024 bytes without the blanks around it, a time up to 15 digits, and a kiln's name up to 100 characters.
-- The stored captures may add up to 1 GiB. Large uploads take turns, and one that has waited 20 seconds gets 429.
+- The stored captures may add up to 1 GiB. An upload that doesn't fit gets 403, and a deletion frees its capture's room at once.
+- Large uploads take turns, and one that has waited 20 seconds gets 429.
 - In the spreadsheet, a payload that could run as a formula has a `'` before it.
 - A download of a spreadsheet fails if its replay is deleted before it ends.

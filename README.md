@@ -43,18 +43,35 @@ All links share one clock, and a link's own times can't go backward.
 
 ## What's proved
 
-- Two sequence numbers less than 128 apart are ordered correctly, across wraparound too.
-- An acknowledgment releases frames exactly when it names one in the window, and never releases one that hasn't been sent. The retransmitter identifies one for any of the next 128 frames as unsent.
-- At no step of a replay does the window hold more frames than its size.
-- A replay passes frames on in order, with none repeated or skipped, and only after they were sent. The receiver gives up its next frame exactly when it has received it.
-- The retransmitter sends a waiting frame whenever it's asked to and has room, and counts timeouts exactly.
+**Sequence numbers.** Two that are less than 128 apart are ordered correctly, across wraparound too.
+
+**A link's replay,** for any records:
+
+- Every record is acted on, once and in order, at its own time and line. Each step is the one that's due: the answer to a record, a frame that it lets through or makes room for, or a run of timeouts, counted exactly. None is missing at the end, and frames carry their own payloads. src/replay_rules.stet says what's due, in terms of the capture and the steps alone.
+- An acknowledgment releases frames exactly when it names one in the window, and releases them up to that one. It never releases one that hasn't been sent.
+- An acknowledgment whose number belongs to none of the last 128 frames sent is reported as an anomaly, and moves nothing. One that releases frames is an anomaly exactly when the receiver hasn't passed them all on.
+- At no step does the window hold more frames than its size.
+- Frames are passed on in order, with none repeated or skipped, as soon as they and all before them have been accepted, and only after they were sent.
+
+These start from the records that were read. Reading them from the file is only tested. Stale acknowledgments, and arrivals that are unsent or beyond the window, are proved to get steps of their own kinds, but that those kinds count as anomalies is only tested.
+
+**A capture's report.** Each link of a capture that can be read gets its own replay, split into pages that hold every step in order. Its totals add up those steps, and it notes each page that has timeouts or anomalies, and no other of its pages. This stops at the data. Showing it is only tested.
+
+**The stored data,** for every route, and assuming that Stet's store works as documented:
+
+- A replay is saved with all of its pages, each with the right number and count of steps, and with no others. It's deleted with all of them. In between, neither it nor its pages change.
+- Saving a new replay stores just the capture, totals and pages that it was given, and deleting one leaves the others alone. That an upload passes it the file that was replayed, and that a valid upload is accepted, are only tested.
+
+The proofs cover calls that return. They don't rule out a panic, or a request that runs out of time or memory.
 
 ## What's checked at run time
 
-Every change to the stored data is refused unless each replay is saved or deleted whole, and is otherwise left as it is.
+The first of the rules on stored data is also checked at every change, which is refused if it breaks it.
 
 ## What's only tested
 
-- Reading a capture, and that the replay acts on each of its records, carries the right payloads and reports each anomaly. Replays are compared with a model of a live link on a noisy line.
-- The totals, the pages, the timeline and the spreadsheet.
-- Uploads through crashes and disk faults, requests that race, and the largest capture on the built server.
+- Reading a capture, including generated ones that have to read back as they were written.
+- That the rules of a replay fit a real link. Replays are compared with a model of a live one on a noisy line, and not with the controllers themselves.
+- The pages, with their totals and the links between them, the timeline and the spreadsheet.
+- Uploads and deletions through crashes and disk faults, requests that race, and the 429 for an upload that waits too long.
+- On the built server: the largest capture, a deletion during a download, and the 1 GiB quota, with its being freed by a deletion. test/quota.sh needs that much free disk.
