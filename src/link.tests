@@ -70,6 +70,30 @@ test "an acknowledgment of a frame that's held behind a gap is an anomaly" {
   expect found[3].event.is_anomaly()
 }
 
+test "copies that are still on the line when the window moves on are duplicates" {
+  window = each(1, 64, 65, 100, 127)
+  arrivals = List.filled_by(window, frame => "a recv {frame}\n")
+
+  // The first window's acknowledgment crosses its retransmission, and lets the next window out.
+  var records = "0 a send\n".repeat(2 * window)
+  for arrival in arrivals { records.add("50 {arrival}") }
+  records.add("110 a ack {window - 1}\n")
+  for arrival in arrivals { records.add("150 {arrival}") }
+
+  found = events_of("window={window} timeout=100", records)
+  expect found.last_items(window) == List.filled_by(window, frame => Event.duplicate(frame))
+}
+
+test "frames that a garbled acknowledgment released are still passed on when they arrive" {
+  window = each(1, 64, 65, 100, 127)
+  var records = "{"0 a send x\n".repeat(2 * window)}1 a ack {window - 1}\n"
+  for frame in 0..2 * window { records.add("50 a recv {frame}\n") }
+
+  found = events_of("window={window} timeout=100", records)
+  expect found.last_items(2 * window)
+    == List.filled_by(2 * window, frame => Event.passed_on(frame, "x"))
+}
+
 test "a timeout comes before a record with the same time" {
   found = events_of("window=1 timeout=100", "0 a send p\n1 a recv 0\n100 a ack 0")
   expect found[2..]
