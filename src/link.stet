@@ -12,7 +12,7 @@ pub fn replay(traffic: LinkTraffic, ends_at: Millis) -> List<Step> {
   // Each step is the one that the capture calls for next, and none is left out at the end.
   claim is_faithful(traffic, ends_at, result) and duty_after(traffic, ends_at, result) is :stop
 
-  // No record is ignored, and no acknowledgment is misread.
+  // No record is ignored, and no acknowledgment or arrival is misread.
   claim every record in traffic.records { has_answer(record, traffic.config, result) }
 
   // A frame is released or passed on only after the step that sent it.

@@ -171,9 +171,6 @@ fn LiveLink.carry_ack(edit self) {
   while @unacknowledged.pop_front()?.0 != number {}
   @timer = 0
   @log.push("{@now} released through {number}, leaving {@unacknowledged.size}")
-
-  // A serial line keeps its order, so older copies aren't still on their way a whole window later.
-  @on_the_line.retain(frame => @unacknowledged.has(frame))
   @fill_window()
 }
 

@@ -140,8 +140,7 @@ pub spec fn duty_after(traffic: LinkTraffic, ends_at: Int, steps: [Step]) -> Dut
 
 // The rest is what an engineer relies on, worded without the rules above, as a check on them.
 
-// Whether some step is at the record's line and time, and reads it rightly if it's an
-// acknowledgment.
+// Whether some step is at the record's line and time, and reads its sequence number rightly.
 pub spec fn has_answer(record: Record, config: Config, steps: [Step]) -> Bool {
   any i in 0..steps.size {
     is_answer(record, config, progress_before(steps, i), steps[i])
@@ -149,18 +148,30 @@ pub spec fn has_answer(record: Record, config: Config, steps: [Step]) -> Bool {
 }
 
 pub spec fn is_answer(record: Record, config: Config, before: Progress, step: Step) -> Bool {
-  step.line == record.line
-    and step.at == record.at
-    and if record.traffic is :ack(number) {
-      reads_ack(number, config.first, before, step)
-    } else {
-      true
-    }
+  step.line == record.line and step.at == record.at and match record.traffic {
+    :send(_) => true
+    :recv(number) => reads_arrival(number, config, before, step)
+    :ack(number) => reads_ack(number, config.first, before, step)
+  }
 }
 
 pub spec fn is_numbered(frame: Int, first: u8, number: u8) -> Bool {
   opaque
   (first + frame) % 256 == number
+}
+
+// A line keeps its frames in order, so what's on it is at most a window behind the receiver.
+// Until its number is used again, such a frame is never mistaken for another. It's passed on if it's
+// the one that's awaited, and is an anomaly just if it's beyond the receiver's window.
+pub spec fn reads_arrival(number: u8, config: Config, before: Progress, step: Step) -> Bool {
+  every frame in max(before.sent - 256, 0)..before.sent {
+    if frame >= before.passed - config.window and is_numbered(frame, config.first, number) {
+      step.event.frame() is some(named)
+        and named == frame
+        and (step.event is :passed_on(_, _)) == (frame == before.passed)
+        and step.event.is_anomaly() == (frame >= before.passed + config.window)
+    }
+  }
 }
 
 pub spec fn reads_ack(number: u8, first: u8, before: Progress, step: Step) -> Bool {
@@ -177,6 +188,13 @@ pub spec fn reads_ack(number: u8, first: u8, before: Progress, step: Step) -> Bo
 
   is_reported = step.event is :ack_unsent(_) and step.event.is_anomaly() and step.after == before
   releases and is_reported == names_no_sent_frame
+}
+
+proof fn arrival_is_read(number: u8, config: Config, past: History, step: Step) {
+  require answers_recv(step, number, config, past)
+  require not past.came_early.has(past.progress.passed)
+  require every frame in past.came_early { frame < past.progress.passed + config.window }
+  claim reads_arrival(number, config, past.progress, step)
 }
 
 proof fn ack_is_read(number: u8, config: Config, before: Progress, step: Step) {
@@ -196,6 +214,11 @@ pub proof fn every_record_is_answered(traffic: LinkTraffic, ends_at: Int, steps:
     0 <= each.after.sent - each.after.released <= traffic.config.window
   }
 
+  claim history(traffic, ends_at, steps).progress == progress_before(steps, steps.size)
+  claim every frame in history(traffic, ends_at, steps).came_early {
+    frame < progress_before(steps, steps.size).passed + traffic.config.window
+  }
+
   claim 0 <= history(traffic, ends_at, steps).records_done <= traffic.records.size
   claim every done in 0..history(traffic, ends_at, steps).records_done {
     has_answer(traffic.records[done], traffic.config, steps)
@@ -206,7 +229,10 @@ pub proof fn every_record_is_answered(traffic: LinkTraffic, ends_at: Int, steps:
   every_record_is_answered(traffic, ends_at, earlier)
 
   past = history(traffic, ends_at, earlier)
-  if next_duty(traffic, ends_at, past) is :act_on(record) and record.traffic is :ack(number) {
-    ack_is_read(number, traffic.config, past.progress, step)
+  :act_on(record) = next_duty(traffic, ends_at, past) else return
+  match record.traffic {
+    :send(_) => {}
+    :recv(number) => arrival_is_read(number, traffic.config, past, step)
+    :ack(number) => ack_is_read(number, traffic.config, past.progress, step)
   }
 }
