@@ -50,10 +50,11 @@ All links share one clock, and a link's own times can't go backward.
 - Every record is acted on, once and in order, at its own time and line. Each step is the one that's due: the answer to a record, a frame that it lets through or makes room for, or a run of timeouts, counted exactly. None is missing at the end, and frames carry their own payloads. src/replay_rules.stet says what's due, in terms of the capture and the steps alone.
 - An acknowledgment releases frames exactly when it names one in the window, and releases them up to that one. It never releases one that hasn't been sent.
 - An acknowledgment whose number belongs to none of the last 128 frames sent is reported as an anomaly, and moves nothing. One that releases frames is an anomaly exactly when the receiver hasn't passed them all on.
+- A frame that arrives is recognized if it's at most a window behind the receiver and its number hasn't been used again. It's passed on if it's the one that's awaited, and is an anomaly only if it's beyond the receiver's window.
 - At no step does the window hold more frames than its size.
 - Frames are passed on in order, with none repeated or skipped, as soon as they and all before them have been accepted, and only after they were sent.
 
-These start from the records that were read. Reading them from the file is only tested. Stale acknowledgments, and arrivals that are unsent or beyond the window, are proved to get steps of their own kinds, but that those kinds count as anomalies is only tested.
+These start from the records that were read. Reading them from the file is only tested. Stale acknowledgments and arrivals of unsent frames are proved to get steps of their own kinds, but that those kinds count as anomalies is only tested.
 
 **A capture's report.** Each link of a capture that can be read gets its own replay, split into pages that hold every step in order. Its totals add up those steps, and it notes each page that has timeouts or anomalies, and no other of its pages. This stops at the data. Showing it is only tested.
 

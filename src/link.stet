@@ -136,11 +136,18 @@ fn Link.offer(edit self, record: Record, payload: Str) {
   @steps.push(step(record, event, @sender, @receiver))
 }
 
+// Returns the sent frame that an arrival is of. What's still on the line may be a window behind the
+// receiver, which can be more than half the sequence space behind the controller.
+fn arriving_frame(number: u8, sender: Retransmitter, receiver: Receiver) -> Size? {
+  frame = try sender.last_sent_with(number)
+  if frame >= receiver.passed - receiver.window { frame } else { sender.frame_numbered(number) }
+}
+
 fn Link.receive(edit self, record: Record, number: u8) {
   proved require @duty() == :act_on(record) and record.traffic is :recv(named) and named == number
   claim @past().records_done == (old self).past().records_done + 1
 
-  frame = @sender.frame_numbered(number)
+  frame = arriving_frame(number, @sender, @receiver)
     else return @steps.push(step(record, :recv_unsent(number), @sender, @receiver))
 
   match @receiver.receive(frame) {

@@ -94,6 +94,19 @@ test "frames that a garbled acknowledgment released are still passed on when the
     == List.filled_by(2 * window, frame => Event.passed_on(frame, "x"))
 }
 
+test "an arrival is of an unsent frame if it's neither recent nor near the receiver" {
+  // 300 frames have been passed on, and a full window is out.
+  (window, oldest) = each((4, 176), (64, 236), (100, 200), (127, 173))
+  var records = ""
+  for frame in 0..300 {
+    records.add("0 a send\n0 a recv {frame % 256}\n0 a ack {frame % 256}\n")
+  }
+
+  records.add("{"0 a send\n".repeat(window)}0 a recv {oldest}\n0 a recv {oldest - 1}")
+  expect events_of("window={window} timeout=100", records).last_items(2)
+    == [:duplicate(oldest), :recv_unsent(u8(oldest - 1))]
+}
+
 test "a timeout comes before a record with the same time" {
   found = events_of("window=1 timeout=100", "0 a send p\n1 a recv 0\n100 a ack 0")
   expect found[2..]

@@ -74,18 +74,18 @@ pub spec fn answers_send(step: Step, payload: Text, config: Config, before: Prog
   }
 }
 
-// Returns the frame that has a number, among the last 128 sent and the 128 after them. Early in a
-// link it may be negative, and then there's no such frame.
-pub spec fn frame_named(number: u8, config: Config, sent: Int) -> Int {
-  claim sent - 128 <= result < sent + 128 and (config.first + result).floor_mod(256) == number
+// Returns the frame that has a number, among the 256 from `oldest` on. Early in a link it may be
+// negative, and then there's no such frame.
+pub spec fn frame_named(number: u8, config: Config, oldest: Int) -> Int {
+  claim oldest <= result < oldest + 256 and (config.first + result).floor_mod(256) == number
 
-  oldest = sent - 128
   oldest + (number - config.first - oldest).floor_mod(256)
 }
 
 pub spec fn answers_recv(step: Step, number: u8, config: Config, past: History) -> Bool {
   Progress { sent, passed, .. } = past.progress
-  frame = frame_named(number, config, sent)
+  oldest = max(min(sent - 128, passed - config.window), sent - 256)
+  frame = frame_named(number, config, oldest)
   if not (0 <= frame < sent) { return step.event == :recv_unsent(number) }
   if frame < passed or past.came_early.has(frame) {
     return step.event is :duplicate(named) and named == frame
@@ -97,7 +97,7 @@ pub spec fn answers_recv(step: Step, number: u8, config: Config, past: History) 
 }
 
 pub spec fn answers_ack(step: Step, number: u8, config: Config, before: Progress) -> Bool {
-  frame = frame_named(number, config, before.sent)
+  frame = frame_named(number, config, before.sent - 128)
   if not (0 <= frame < before.sent) { return step.event == :ack_unsent(number) }
   if frame < before.released - 1 { return step.event is :ack_stale(named) and named == frame }
   if frame == before.released - 1 { return step.event is :repeated_ack(named) and named == frame }
@@ -161,8 +161,8 @@ pub spec fn is_numbered(frame: Int, first: u8, number: u8) -> Bool {
 }
 
 // A line keeps its frames in order, so what's on it is at most a window behind the receiver.
-// Until its number is used again, such a frame is never mistaken for another. It's passed on if it's
-// the one that's awaited, and is an anomaly just if it's beyond the receiver's window.
+// Until its number is used again, such a frame is never mistaken for another. It's passed on if
+// it's the one that's awaited, and is an anomaly just if it's beyond the receiver's window.
 pub spec fn reads_arrival(number: u8, config: Config, before: Progress, step: Step) -> Bool {
   every frame in max(before.sent - 256, 0)..before.sent {
     if frame >= before.passed - config.window and is_numbered(frame, config.first, number) {
@@ -203,7 +203,7 @@ proof fn ack_is_read(number: u8, config: Config, before: Progress, step: Step) {
   claim reads_ack(number, config.first, before, step)
 
   // This is the sent frame that has the number, if any does.
-  named = frame_named(number, config, before.sent)
+  named = frame_named(number, config, before.sent - 128)
   if 0 <= named < before.sent { prove is_numbered(named, config.first, number) }
 }
 

@@ -48,8 +48,23 @@ pub fn Retransmitter.send_next(edit self, now: Millis) -> Size? {
   @sent - 1
 }
 
-// Returns the sent frame that a sequence number stands for, which is one of the latest 128. Any
-// other number is ahead of what has been sent.
+// Returns the last frame that was sent with a sequence number.
+pub fn Retransmitter.last_sent_with(self, number: u8) -> Size? {
+  claim if result is some(frame) {
+    @sent - 256 <= frame < @sent and (@config.first + frame) % 256 == number
+  }
+
+  claim every frame in max(@sent - 256, 0)..@sent {
+    if (@config.first + frame) % 256 == number { result == frame }
+  }
+
+  newest = try Size.of(@sent - 1)
+  Size.of(newest - sequence.distance(number, sequence.number_of(@config.first, newest)))
+}
+
+// Returns the sent frame that the controller takes a sequence number for, which is one of the
+// latest
+// 128. Any other number is ahead of what has been sent.
 pub fn Retransmitter.frame_numbered(self, number: u8) -> Size? {
   claim if result is some(frame) {
     @sent - 128 <= frame < @sent and (@config.first + frame) % 256 == number
@@ -59,10 +74,9 @@ pub fn Retransmitter.frame_numbered(self, number: u8) -> Size? {
     if (@config.first + frame) % 256 == number { result == frame }
   }
 
-  newest = try Size.of(@sent - 1)
-  newest_number = sequence.number_of(@config.first, newest)
+  newest_number = sequence.number_of(@config.first, try Size.of(@sent - 1))
   if number != newest_number and not sequence.precedes(number, newest_number) { return none }
-  Size.of(newest - sequence.distance(number, newest_number))
+  @last_sent_with(number)
 }
 
 // What an acknowledgment turned out to be, with the frame that it names.
