@@ -4,6 +4,7 @@
 import cores
 import settings
 import system
+import server/attachments
 import server/auth
 import server/config
 import server/http
@@ -20,8 +21,12 @@ fn add_routes(edit router: http.Router<()>) {
   router.health("/healthz", () => true)
 }
 
-// HOSTS lists the names that the server answers to, and DATA is the folder for its data.
 fn main() {
+  serve(attachments.Options { max_bytes_per_owner: 1 << 30, max_files_per_owner: 100_000 })
+}
+
+// HOSTS lists the names that the server answers to, and DATA is the folder for its data.
+fn serve(quota: attachments.Options) {
   system.private_file_modes()  // so that this machine's other users can't read what it saves
   host = settings.host("HOST") else "127.0.0.1"
   port = settings.port("PORT") else 8080
@@ -31,7 +36,7 @@ fn main() {
   http_config.validate(host)
 
   // A replay is saved in one change, and its steps can take ten times the room of its capture.
-  store_options = saved_state.Options { max_change_bytes: 256 << 20 }
+  store_options = saved_state.Options { files: quota, max_change_bytes: 256 << 20 }
   with saved_state.Store = saved_state_disk.open(database, store_options) {
     cores.each(config.core_count(port), _ => {
       http.serve(

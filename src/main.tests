@@ -9,6 +9,13 @@ with scenarios
 
 fn with_server(scenario: fn()) { scenarios.run(main, scenario) }
 
+fn with_quota(quota: attachments.Options, scenario: fn()) {
+  scenarios.run(() => {
+    serve(quota)
+    0
+  }, scenario)
+}
+
 const sample = """
   link zone-1 window=2 timeout=100 first=255
   link flue window=1 timeout=500
@@ -136,6 +143,17 @@ test "whatever fails, a deletion takes all of a replay or none of it" {
     is_kept = listed_count() == 1
     expect statuses == List.filled(4, if is_kept { 200 } else { 404 })
     expect not (is_kept and reply.end is :status(303))
+  })
+}
+
+test "an upload past the limit on the number of captures is told to delete some" {
+  with_quota(attachments.Options { max_files_per_owner: 2 }, () => {
+    for kiln in ["K1", "K2"] { _ = replay_of(kiln, sample) }
+    refused = upload("K3", sample)
+    expect listed_count() == 2
+    expect between(refused.body, "<p class='anomaly'>", "</p>")
+      == ["There&#39;s no room for this capture. Delete some others first."]
+    expect refused.status() == 403
   })
 }
 
