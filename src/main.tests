@@ -157,6 +157,52 @@ test "an upload past the limit on the number of captures is told to delete some"
   })
 }
 
+type Few = Int where 1 <= it <= 3
+type Action = add(kiln: Few) | remove(kiln: Few)
+
+test "whichever limit is reached, an upload is saved if it fits, or told to delete some" (
+  most_by_size: Few,
+  most_by_count: Few,
+  actions: [Action; 6],
+) {
+  quota = attachments.Options {
+    max_bytes_per_owner: most_by_size * sample.size,
+    max_files_per_owner: most_by_count,
+  }
+
+  with_quota(quota, () => {
+    var saved = Map<Few, Text>()
+    for action in actions {
+      match action {
+        :add(kiln) if saved.has(kiln) or saved.size < min(most_by_size, most_by_count) =>
+          saved[kiln] = replay_of("K{kiln}", sample)
+        :add(kiln) => {
+          refused = upload("K{kiln}", sample)
+          expect refused.contains("Delete some others first.") and refused.status() == 403
+        }
+        :remove(kiln) => if saved.swap_remove(kiln) is some(address) {
+          expect anonymous().post("{address}/delete", "", :form).status() == 303
+        }
+      }
+
+      expect listed_count() == saved.size
+    }
+  })
+}
+
+test "an upload to a full disk is refused in words, and is saved once there's room" {
+  with_server(() => {
+    scenarios.set_disk_fault(:full)
+    refused = upload("K1", sample)
+    expect between(refused.body, "<p class='anomaly'>", "</p>")
+      == ["there&#39;s no room to save it"]
+    expect refused.status() == 507 and listed_count() == 0
+
+    scenarios.set_disk_fault(:ok)
+    expect upload("K1", sample).status() == 303
+  })
+}
+
 // Stands in for other uploads' replays, which leave one byte too little room for the sample's.
 fn while_busy(scene: fn()) {
   most = 16 << 20
