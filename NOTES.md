@@ -26,7 +26,7 @@
 - A capture with a bad line is refused whole, and the first such line is named.
 - Uploading the same bytes under the same kiln name leads to the replay that's already there, even if an older version of the console made it. To replay a capture afresh, delete it first.
 - A capture may have 1,000 links. A link's name has up to 64 letters, digits, `-` or `_`, a payload up to 1,024 bytes without the blanks around it, a time up to 15 digits, and a kiln's name up to 100 characters.
-- The stored captures may add up to 1 GiB. An upload that doesn't fit gets 403, and a deletion frees its capture's room at once.
+- There may be 100,000 stored captures, which may add up to 1 GiB. An upload that doesn't fit gets 403, and a deletion frees its capture's room at once.
 - Large uploads take turns, and one that has waited 20 seconds gets 429.
 - In the spreadsheet, a payload that could run as a formula has a `'` before it.
 - A download of a spreadsheet fails if its replay is deleted before it ends.

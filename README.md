@@ -74,5 +74,5 @@ The first of the rules on stored data is also checked at every change, which is 
 - Reading a capture, including generated ones that have to read back as they were written.
 - That the rules of a replay fit a real link. Replays are compared with a model of a live one on a noisy line, and not with the controllers themselves.
 - The pages, with their totals and the links between them, the timeline and the spreadsheet.
-- Uploads and deletions through crashes and disk faults, requests that race, and the 429 for an upload that waits too long.
+- Uploads and deletions through crashes and disk faults, requests that race, the limits on what's stored, and the 429 for an upload that waits too long.
 - On the built server: the largest capture, a deletion during a download, and the 1 GiB quota, with its being freed by a deletion. test/quota.sh needs that much free disk.

@@ -109,7 +109,7 @@ fn replay_and_save(request: Request, kiln: KilnName, contents: [u8]) -> Text {
     [contents],
     database,
     (state, tx, files) => state.add_replay(edit tx, kiln, files[0], reports.value),
-  ) catch error.Error { status: 403, .. } {
+  ) catch error.Error { code: "over_quota" | "too_many_files", .. } {
     fail error.new(
       403,
       "There's no room for this capture. Delete some others first.",
