@@ -43,3 +43,15 @@ test "the most retransmissions that a link can have are counted exactly" {
   report = of_capture("link a window=127 timeout=1\n{"0 a send\n".repeat(127)}{end} a send")[0]
   expect report.summary.retransmissions == 127 * end
 }
+
+const kiln_3: [u8] = embed "../samples/kiln-3.txt"
+
+test "the sample capture has the faults that its comments describe" {
+  [zone, flue] =
+    of_capture(kiln_3).map(report => copy report.summary) else panic("it has two links")
+
+  expect zone.final == Progress { offered: 6, sent: 6, released: 6, passed: 6 }
+  expect (zone.timeouts, zone.retransmissions, zone.anomalies) == (2, 5, 1)
+  expect flue.final == Progress { offered: 3, sent: 3, released: 2, passed: 1 }
+  expect (flue.timeouts, flue.retransmissions, flue.anomalies) == (0, 0, 1)
+}
