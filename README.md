@@ -12,7 +12,7 @@ Open http://127.0.0.1:8080 and upload a capture, or:
     replay=$(curl -s -w '%{redirect_url}' -F 'kiln=Kiln 3' -F capture=@samples/kiln-3.txt 127.0.0.1:8080/replays)
     curl "$replay/links/zone-1/events.csv"
 
-`HOST`, `PORT` and `DATA` set the address and the data folder, and `HOSTS` lists the names that the server answers to. **Nobody signs in,** so keep it on a private network. The densest captures need about 2 GB of memory.
+`HOST`, `PORT` and `DATA` set the address and the data folder, and `HOSTS` lists the names that the server answers to. **Nobody signs in,** so keep it on a private network. The densest captures need 3 GB of memory, and about 350 MB of disk each.
 
 | Route | What it does |
 |-|-|
