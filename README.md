@@ -50,7 +50,7 @@ All links share one clock, and a link's own times can't go backward.
 - Every record is acted on, once and in order, at its own time and line. Each step is the one that's due: the answer to a record, a frame that it lets through or makes room for, or a run of timeouts, counted exactly. None is missing at the end, and frames carry their own payloads. src/replay_rules.stet says what's due, in terms of the capture and the steps alone.
 - An acknowledgment releases frames exactly when it names one in the window, and releases them up to that one. It never releases one that hasn't been sent.
 - An acknowledgment whose number belongs to none of the last 128 frames sent is reported as an anomaly, and moves nothing. One that releases frames is an anomaly exactly when the receiver hasn't passed them all on.
-- A frame that arrives is recognized if it's at most a window behind the receiver and its number hasn't been used again. It's passed on if it's the one that's awaited, and is an anomaly only if it's beyond the receiver's window.
+- A sent frame is recognized when it arrives, if it's at most a window behind the receiver and its number hasn't been used again. It's passed on if it's the one that's awaited, and is an anomaly only if it's beyond the receiver's window.
 - At no step does the window hold more frames than its size.
 - Frames are passed on in order, with none repeated or skipped, as soon as they and all before them have been accepted, and only after they were sent.
 

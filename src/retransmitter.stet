@@ -63,8 +63,7 @@ pub fn Retransmitter.last_sent_with(self, number: u8) -> Size? {
 }
 
 // Returns the sent frame that the controller takes a sequence number for, which is one of the
-// latest
-// 128. Any other number is ahead of what has been sent.
+// latest 128. Any other number is ahead of what has been sent.
 pub fn Retransmitter.frame_numbered(self, number: u8) -> Size? {
   claim if result is some(frame) {
     @sent - 128 <= frame < @sent and (@config.first + frame) % 256 == number
