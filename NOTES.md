@@ -1,15 +1,7 @@
 # Notes
 
 ## Open questions about the spec
-- **What does a capture look like?** The spec gives no format, so the console defines a text one (README.md). Real captures may need converting.
-- **Is this the controllers' retransmitter?** The spec gives only its rules. This one takes cumulative acknowledgments, has one timer, resends the whole window when that runs out, and never gives up. The receiver holds frames that arrive early.
-- **Who may use the console?** The spec names no accounts, so it has none, and suits a private network. Anyone who can reach it can upload, read and delete captures.
-- **What does the supervisor do at a gap that's never filled?** Here it waits for good, so nothing later is passed on, and one lost frame in 1,000 can make 2,000 anomalies. A real one may skip the gap, or take the frame 256 later for the missing one.
-- **Does the supervisor acknowledge before it has a link's first frame?** If that frame is lost, it might answer the next with the number before `first`. Here that's an acknowledgment of an unsent frame. It could be a harmless repeat instead.
-- **Is a repeated acknowledgment of a frame that never arrived an anomaly?** Here only the first is. Counting the repeats would mark more rows for the same fault.
-- **Is an acknowledgment over 128 behind the newest frame stale, or unsent?** Its number fits both. Here it's called unsent, as the controller would see it, even if it's just behind the last acknowledgment of a wide window. Either way it's an anomaly, and releases nothing.
-- **Can a payload be a code, such as `0042` or `12E3`?** The spreadsheet has it as written, so Excel will read those as 42 and 12000. A `'` before them would stop that, but the library's setting for it also marks readings such as `21.5`, which then can't be added up.
-- **Should the quota count replays too?** It counts only captures. A replay can take 20 times its capture's size on disk, and one with 1,000 links keeps 200 KB in memory. So the machine may fill first, and uploads then get 507.
+There are none.
 
 ## What must always hold
 1. Two sequence numbers less than 128 apart are ordered correctly, even across the wrap from 255 to 0.
@@ -19,12 +11,18 @@
 5. A replay is saved whole, with its capture, or not at all, and never changes afterwards.
 6. The pages and the spreadsheet show every step of a replay, in order.
 7. A frame that can still be on the line is recognized when it arrives, unless its number has been used again.
+8. Every frame offered has exactly one row and one fate, and they agree with the link's steps and totals.
+9. Every late or missing frame is in exactly one gap, and no other frame is in any.
 
 ## Other rules
+- A capture is in the console's own text format (README.md). One in any other has to be converted first.
+- There are no accounts. Anyone who can reach the console can upload, read and delete captures.
+- The retransmitter takes cumulative acknowledgments, has one timer, resends the whole window when that runs out, and never gives up. The receiver holds frames that arrive early.
 - A sequence number means the frame that has it among the last 128 sent. An arrival's may also mean an older one, whose number hasn't been used again, as far back as a window before the frame that the receiver is waiting for. Any other is of an unsent frame, even one just before a link's `first`.
+- So an acknowledgment of the number before `first` is of an unsent frame, and not a harmless repeat. So is one that's over 128 behind the newest frame, even if it's just behind the last acknowledgment of a wide window.
 - Five things are anomalies: an acknowledgment of an unsent frame, one older than the last, one of a frame that the receiver hasn't passed on, the arrival of an unsent frame, and an arrival beyond the receiver's window. A duplicate frame isn't, and nor is a repeated acknowledgment, even of a frame that hasn't been passed on.
 - An acknowledgment of a sent frame that the receiver hasn't passed on still releases it, since a controller can't tell. No other anomaly changes anything.
-- The receiver's window is the size of the controller's. It waits at a gap for good, and doesn't take a frame 256 later for the missing one.
+- The receiver's window is the size of the controller's. It waits for a missing frame for good, so nothing later is passed on, and it doesn't take a frame 256 later for that one.
 - A frame that finds the window full is queued, and is sent as soon as there's room.
 - The timer starts when a frame enters an empty window, and restarts at a timeout or a release. A timeout comes before a record with the same time.
 - A link's timer runs until the last time in the whole capture. Timeouts with no record of that link between them are one step, with their count.
@@ -34,7 +32,20 @@
 - Uploading the same bytes under the same kiln name leads to the replay that's already there, even if an older version of the console made it. To replay a capture afresh, delete it first.
 - A capture may have 1,000 links. A link's name has up to 64 letters, digits, `-` or `_`, a payload up to 1,024 bytes without the blanks around it, a time up to 15 digits, and a kiln's name up to 100 characters.
 - There may be 100,000 stored captures, which may add up to 1 GiB. An upload that doesn't fit gets 403, and a deletion frees its capture's room at once.
+- That quota doesn't count replays, which can take 20 times their capture's size on disk, and 200 KB of memory for 1,000 links. If the machine fills first, uploads get 507.
 - Large uploads take turns, and one that has waited 20 seconds gets 429.
-- In the spreadsheet, a payload that could run as a formula has a `'` before it. So does such a part after a comma or a semicolon, as in `a,'-b`.
-- A spreadsheet has every step, though Excel opens only 1,048,576 rows.
+- In a spreadsheet, a payload that could run as a formula has a `'` before it. So does such a part after a comma or a semicolon, as in `a,'-b`. Any other is as it was written, even a code such as `0042` or `12E3`, which Excel will read as a number.
+- A spreadsheet has all of its rows, though Excel opens only 1,048,576 rows.
 - A download of a spreadsheet fails if its replay is deleted before it ends.
+
+### Frames and gaps
+- Both views come from a replay's stored steps, so an older replay has them too, with its arrivals read as they were then.
+- Each `send` line is a frame. Its times are those of that line, its first sending, its first arrival (even if that was dropped), its passing on and its release. What never happened is blank. An arrival or acknowledgment of an unsent frame belongs to no frame.
+- A frame's delay runs from its offer to its passing on. Its retransmissions are the timeouts while it was in the window, even after it was passed on.
+- Its fate is the first that fits: `passed on`, `held` (the receiver has it, and awaits an earlier one), `dropped` (it arrived only beyond the receiver's window), `lost` (released, and never arrived), `unanswered` (sent) or `queued`. The page counts fates over the whole link, however it's narrowed.
+- A frame is missing if it wasn't passed on, and late if its delay is over `late` milliseconds, by default the link's timeout. A gap is a longest run of consecutive frames that are all late or all missing.
+- A gap runs from its first frame's offer to its last frame's passing on. A missing gap has no end and no worst delay, and its cause is its first frame's fate.
+- A late gap's cause is the first that fits its first frame: `window full` (it waited longer to be sent than it then took to be passed on), `retransmitted` (before it was passed on) or `slow line`.
+- `from` and `to` keep the frames that were offered in that span, ends included, and the gaps that overlap it. A gap is always shown whole.
+- A setting that's empty or all blanks counts as left out. One that a capture wouldn't take as a time, or a `from` after `to`, gets 400 and is named. The frames have no `late` setting, and ignore it.
+- With no rows, page 1 says so and the spreadsheet has only its header. Any page past the last gets 404.
