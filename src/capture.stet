@@ -50,6 +50,8 @@ fn number_between(digits: Str, low: Int, high: Int) -> Int? {
   if low <= number <= high { number } else { none }
 }
 
+pub fn parse_time(digits: Str) -> Millis? { Millis(try number_between(digits, 0, max_millis)) }
+
 fn sequence_number(line: Size, digits: Str) -> u8 {
   u8(
     number_between(digits, 0, 255)
@@ -96,7 +98,7 @@ fn parse_config(line: Size, settings: Str) -> Config {
 }
 
 fn Capture.record(edit self, line: Size, time: Str, rest: Str) {
-  at = number_between(time, 0, max_millis)
+  at = parse_time(time)
     else fail bad_line(line, "it must start with 'link', or a time from 0 to {max_millis} ms")
 
   (name, traffic) = next_word(rest)

@@ -111,7 +111,11 @@ fn Journey.resend(edit self, times: Size) {
 }
 
 // Calls `visit` with each frame of a link, in order. `read_page` returns a page of its steps.
-pub fn for_each(page_count: Int, read_page: fn(Int) -> List<Step>, visit: fn(Frame)) {
+pub fn for_each<E>(
+  page_count: Int,
+  read_page: fn(Int) -> List<Step> fails E,
+  visit: fn(Frame) fails E,
+) {
   var tracker = Tracker()
   for page in 1..=page_count {
     for step in read_page(page) { tracker.add(step) }

@@ -1,4 +1,3 @@
-import ./report
 import ./traffic { frames_in, frames_of, noisy_link }
 
 test "a frame's arrival is its first, even if that was dropped" {

@@ -1,17 +1,27 @@
 // The routes for one link of a replay.
+import csv
 import error
 import server/http { Anyone, Request, Response }
 import server/sheets
 import server/verbs { Verbs }
+import ./cells
 import ./event_sheet
+import ./frames
 import ./layout
 import ./link_page
+import ./narrowing { SpanQuery }
 import ./report { LinkSummary }
 import ./state { database, State }
+import ./steps { Step }
 
 pub fn add_routes(edit router: http.Router<()>) {
   router.read("GET /replays/:id/links/:name", show)
   router.stream("GET /replays/:id/links/:name/events.csv", download)
+
+  // These go through all of a link's steps, and may find nothing to send for a long stretch.
+  router.with(http.Options { cpu: 20s }, group => {
+    group.stream("GET /replays/:id/links/:name/frames.csv", download_frames)
+  })
 }
 
 // Returns the kiln's name and the link's summary, or fails with 404.
@@ -32,18 +42,63 @@ fn show(_: Anyone, request: Request, id: Str, name: Str, wanted: Wanted) -> Resp
   layout.respond("{view.kiln}: {name}", view.html())
 }
 
-// A sheet can have millions of rows, so it's sent a page at a time. A replay never changes, so the
-// pages fit together. If it's deleted meanwhile, the download fails.
+// A replay never changes, so pages that are read one at a time fit together. If it's deleted
+// meanwhile, this fails.
+fn read_page(request: Request, id: Str, name: Str, page: Int) -> List<Step> {
+  error.found(database.read(request, state => state.pages.get((id, name, page))))
+}
+
+// A sheet can have millions of rows, so `fill` sends it a part at a time.
+fn send_sheet(
+  edit out: http.Stream,
+  file_name: Str,
+  fill: fn(edit http.BodyWriter) fails error.Error,
+) {
+  out.send_with(http.bytes(200, sheets.content_type, []).as_attachment(file_name), body => {
+    body.add("\u{feff}")  // Without this mark, Excel doesn't read the file as UTF-8.
+    fill(edit body)
+  })
+}
+
 fn download(_: Anyone, edit out: http.Stream, request: Request, id: Str, name: Str) {
   (_, link) = database.read(request, state => find_link(state, id, name))
-  head = http.bytes(200, sheets.content_type, []).as_attachment("{name}-events.csv")
-  out.send_with(head, body => {
-    body.add("\u{feff}")  // Without this mark, Excel doesn't read the file as UTF-8.
+  send_sheet(edit out, "{name}-events.csv", body => {
     var sheet = event_sheet.with_header()
     for page in 1..=link.page_count() {
-      steps = error.found(database.read(request, state => state.pages.get((id, name, page))))
-      event_sheet.add_page(edit sheet, page, steps, link.config)
+      event_sheet.add_page(edit sheet, page, read_page(request, id, name, page), link.config)
       body.add(sheet.take_text())
     }
+  })
+}
+
+// A payload comes from outside, so the row is written for people, which keeps a spreadsheet from
+// running one as a formula.
+fn send_row(edit body: http.BodyWriter, row: [Text]) {
+  var sheet = csv.Writer.for_people(',')
+  sheet.write_row(row)
+  body.add(sheet.take_text())
+}
+
+fn download_frames(
+  _: Anyone,
+  edit out: http.Stream,
+  request: Request,
+  id: Str,
+  name: Str,
+  span_query: SpanQuery,
+) {
+  (_, link) = database.read(request, state => find_link(state, id, name))
+  span = span_query.read()
+  send_sheet(edit out, "{name}-frames.csv", body => {
+    send_row(edit body, cells.frame_columns)
+    frames.for_each(
+      link.page_count(),
+      page => read_page(request, id, name, page),
+      frame => {
+        if span.has(frame.offered.at) {
+          send_row(edit body, cells.of_frame(frame, link.config).map(cell => cell.text()))
+        }
+      },
+    )
   })
 }

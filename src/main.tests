@@ -519,3 +519,127 @@ test "a download that races a deletion is whole, or isn't found" {
     expect replies[1].status() == 303
   })
 }
+
+const kiln_3: Str = embed "../samples/kiln-3.txt"
+
+// Returns the address of a link, whose capture is written with " / " between its lines.
+fn link_of(name: Str, capture: Str) -> Text {
+  "{replay_of("K1", capture.replace(" / ", "\n"))}/links/{name}"
+}
+
+const every_fate = "link a window=2 timeout=100 first=255 / 0 a send p / 10 a send q / 20 a ack 255 / 30 a recv 0 / 40 a send r / 50 a recv 1 / 60 a ack 1 / 70 a send s / 80 a send t / 90 a send u / 95 a recv 4 / 380 a ack 1"
+
+const slow_acks = "link b window=1 timeout=100 / 0 b send p / 10 b send q / 20 b recv 0 / 250 b ack 0 / 260 b recv 1 / 270 b ack 1 / 300 b send r / 310 b recv 2 / 320 b ack 2 / 400 b send s / 480 b recv 3 / 600 b ack 3 / 700 b send t"
+
+// Link c has 1,000 frames, and only frame 300 never arrives.
+fn one_lost() -> Text {
+  var capture = "link c window=4 timeout=300\n"
+  for i in 0..1_000 {
+    capture.add("{1_000 * i} c send T={i}\n")
+    if i != 300 { capture.add("{1_000 * i + 20} c recv {i % 256}\n") }
+    capture.add("{1_000 * i + 40} c ack {i % 256}\n")
+  }
+
+  capture
+}
+
+// Returns the rows of a view's spreadsheet, after checking its header.
+fn downloaded(link: Str, view: Str, header: Str, query: Str) -> List<Text> {
+  reply = anonymous().get("{link}/{view}.csv?{query}")
+  expect reply.status() == 200 and reply.header("content-type").starts_with("text/csv")
+  expect reply.header("content-disposition").contains("{link.cut_last('/').1 else ""}-{view}.csv")
+  expect reply.body.starts_with("\u{feff}{header}\r\n")
+  csv.rows(reply.body.trim_prefix("\u{feff}"), ',')[1..].map(cells => cells.join(","))
+}
+
+const frames_header = "frame,seq,payload,offered_ms,sent_ms,arrived_ms,passed_ms,released_ms,delay_ms,retransmissions,fate"
+
+fn frame_rows(link: Str, query: Str = "") -> List<Text> {
+  downloaded(link, "frames", frames_header, query)
+}
+
+test "the sample's frames have their times, delays and fates" {
+  with_server(() => {
+    zone = link_of("zone-1", kiln_3)
+    expect frame_rows(zone) == [
+      "0,253,T=1021,0,0,20,20,40,20,0,passed on",
+      "1,254,T=1024,100,100,420,420,440,320,1,passed on",
+      "2,255,T=1026,150,150,170,420,440,270,1,passed on",
+      "3,0,T=1029,200,200,220,420,440,220,1,passed on",
+      "4,1,T=1031,250,250,270,420,440,170,1,passed on",
+      "5,2,T=1033,300,440,460,460,780,160,1,passed on",
+    ]
+    expect frame_rows(zone, "from=300&to=300") == ["5,2,T=1033,300,440,460,460,780,160,1,passed on"]
+    expect frame_rows(zone, "from=301").is_empty() and frame_rows(zone, "from=&to=99").size == 1
+    expect frame_rows(link_of("flue", kiln_3)) == [
+      "0,0,O2=4.1,0,0,30,30,60,30,0,passed on",
+      "1,1,O2=3.9,300,300,,,360,,0,lost",
+      "2,2,O2=3.8,600,600,630,,,,0,held",
+    ]
+  })
+}
+
+test "a frame that isn't passed on has the first fate that fits" {
+  with_server(() => {
+    expect frame_rows(link_of("a", every_fate)) == [
+      "0,255,p,0,0,,,20,,0,lost",
+      "1,0,q,10,10,30,,60,,0,held",
+      "2,1,r,40,40,50,,60,,0,dropped",
+      "3,2,s,70,70,,,,,3,unanswered",
+      "4,3,t,80,80,,,,,3,unanswered",
+      "5,4,u,90,,,,,,0,queued",
+    ]
+  })
+}
+
+test "a frame's retransmissions include those after it was passed on" {
+  with_server(() => {
+    expect frame_rows(link_of("b", slow_acks))[3] == "3,3,s,400,400,480,480,600,80,2,passed on"
+  })
+}
+
+test "frames that share a sequence number each have their own row" {
+  with_server(() => {
+    rows = frame_rows(link_of("c", one_lost()))
+    expect rows.map(row => row.cut(',').0.to_int()) == List.filled_by(1_000, i => some(i))
+    expect rows[300] == "300,44,T=300,300000,300000,,,300040,,0,lost"
+    expect rows[556] == "556,44,T=556,556000,556000,556020,,556040,,0,dropped"
+  })
+}
+
+test "a frame's payload is as safe to open as an event's" {
+  (payload, cell) =
+    each(("=1+1", "'=1+1"), ("a,-b", "a,'-b"), ("\"°C\"", "\"°C\""), ("0042", "0042"))
+  with_server(() => {
+    link = link_of("a", "link a window=1 timeout=9 / 0 a send {payload}")
+    expect downloaded(link, "frames", frames_header, "") == ["0,0,{cell},0,0,,,,,0,unanswered"]
+    expect sheet_rows(link)[1].contains("|{cell}|")
+  })
+}
+
+test "a bad setting gets 400, and is named" {
+  with_server(() => {
+    link = link_of("zone-1", kiln_3)
+    for view in ["frames.csv"] {
+      for (query, message) in [
+        ("from=-1", "The from setting must be a time from 0 to 999999999999999 ms."),
+        ("from=1&to=<b>", "The to setting must be a time from 0 to 999999999999999 ms."),
+        ("from=5&to=4", "The from setting can&#39;t be after the to setting."),
+      ] {
+        reply = anonymous().get("{link}/{view}?{query}")
+        expect reply.status() == 400
+        expect between(reply.body, "<p class='anomaly'>", "</p>") == [message]
+      }
+    }
+  })
+}
+
+test "an unknown replay or link has no views" {
+  with_server(() => {
+    address = replay_of("K1", kiln_3)
+    for view in ["frames.csv"] {
+      expect anonymous().get("{address}/links/zone/{view}").status() == 404
+      expect anonymous().get("/replays/none/links/flue/{view}").status() == 404
+    }
+  })
+}
