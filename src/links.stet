@@ -6,6 +6,7 @@ import server/sheets
 import server/verbs { Verbs }
 import ./cells
 import ./event_sheet
+import ./frame_page
 import ./frames
 import ./layout
 import ./link_page
@@ -20,6 +21,7 @@ pub fn add_routes(edit router: http.Router<()>) {
 
   // These go through all of a link's steps, and may find nothing to send for a long stretch.
   router.with(http.Options { cpu: 20s }, group => {
+    group.read("GET /replays/:id/links/:name/frames", show_frames)
     group.stream("GET /replays/:id/links/:name/frames.csv", download_frames)
   })
 }
@@ -77,6 +79,25 @@ fn send_row(edit body: http.BodyWriter, row: [Text]) {
   var sheet = csv.Writer.for_people(',')
   sheet.write_row(row)
   body.add(sheet.take_text())
+}
+
+fn show_frames(
+  _: Anyone,
+  request: Request,
+  id: Str,
+  name: Str,
+  span_query: SpanQuery,
+  wanted: Wanted,
+) -> Response {
+  (kiln, link) = database.read(request, state => find_link(state, id, name))
+  var view = frame_page.View(span_query.read(), wanted.page)
+  frames.for_each(
+    link.page_count(),
+    page => read_page(request, id, name, page),
+    frame => view.add(frame),
+  )
+  if not view.page.exists() { fail error.not_found() }
+  layout.respond("{kiln}: {name}'s frames", view.html(id, link))
 }
 
 fn download_frames(

@@ -340,9 +340,9 @@ test "each total is shown under its own name" {
     expect table_rows("/")[1].starts_with("K1|2027-03-01 09:00:")
     expect table_rows("/")[1].ends_with(" UTC|2|16|")
     expect table_rows(address) == [
-      "Link|Window size|Frames|Sent|Passed on|Timeouts|Retransmissions|Anomalies|",
-      "a|6|12|8|3|7|42|5|",
-      "b|9|0|0|0|0|0|11|",
+      "Link|Window size|Frames|Sent|Passed on|Timeouts|Retransmissions|Anomalies|Views|",
+      "a|6|12|8|3|7|42|5|Frames|",
+      "b|9|0|0|0|0|0|11|Frames|",
     ]
 
     overview = between(anonymous().get("{address}/links/a").body, "<p>", "</p>")[0]
@@ -554,8 +554,37 @@ fn downloaded(link: Str, view: Str, header: Str, query: Str) -> List<Text> {
 
 const frames_header = "frame,seq,payload,offered_ms,sent_ms,arrived_ms,passed_ms,released_ms,delay_ms,retransmissions,fate"
 
+// Returns the rows of a view's page as its spreadsheet has them.
+fn shown_rows(address: Str) -> List<Text> {
+  reply = anonymous().get(address)
+  expect reply.status() == 200
+  rows = between(reply.body, "<tr><td>", "</td></tr>")
+  expect rows.is_empty() == reply.body.contains("There's nothing to show")
+  rows.map(row => without_tags(row.replace("</td>", ",")))
+}
+
+// Returns the address that a page's link with this text leads to.
+fn target(address: Str, text: Str) -> Text? {
+  (before, after) = anonymous().get(address).body.cut_text("\">{text}</a>")
+  if after is none { return none }
+  (try before.cut_last('"').1).replace("&amp;", "&")
+}
+
+// Returns a view's rows, after checking that its pages and its spreadsheet agree.
+fn view_rows(link: Str, view: Str, header: Str, query: Str) -> List<Text> {
+  var rows = List<Text>(), next: Text? = "{link}/{view}?{query}"
+  while next is some(address) {
+    expect rows.size % 200 == 0
+    rows.append(shown_rows(address))
+    next = target(address, "Next")
+  }
+
+  expect rows == downloaded(link, view, header, query)
+  rows
+}
+
 fn frame_rows(link: Str, query: Str = "") -> List<Text> {
-  downloaded(link, "frames", frames_header, query)
+  view_rows(link, "frames", frames_header, query)
 }
 
 test "the sample's frames have their times, delays and fates" {
@@ -620,7 +649,7 @@ test "a frame's payload is as safe to open as an event's" {
 test "a bad setting gets 400, and is named" {
   with_server(() => {
     link = link_of("zone-1", kiln_3)
-    for view in ["frames.csv"] {
+    for view in ["frames", "frames.csv"] {
       for (query, message) in [
         ("from=-1", "The from setting must be a time from 0 to 999999999999999 ms."),
         ("from=1&to=<b>", "The to setting must be a time from 0 to 999999999999999 ms."),
@@ -637,9 +666,111 @@ test "a bad setting gets 400, and is named" {
 test "an unknown replay or link has no views" {
   with_server(() => {
     address = replay_of("K1", kiln_3)
-    for view in ["frames.csv"] {
+    for view in ["frames", "frames.csv"] {
       expect anonymous().get("{address}/links/zone/{view}").status() == 404
       expect anonymous().get("/replays/none/links/flue/{view}").status() == 404
     }
+  })
+}
+
+test "a link's views are reached from its page and its replay's" {
+  with_server(() => {
+    address = replay_of("K1", kiln_3)
+    zone = "{address}/links/zone-1"
+    for page in [copy address, copy zone] { expect target(page, "Frames") == "{zone}/frames" }
+    expect target("{zone}/frames", "Steps") == zone
+    expect anonymous().get(address).contains("{address}/links/flue/frames")
+  })
+}
+
+// Returns the steps that the times in a row of a view lead to. Each has to be on the page that's
+// named, and to be at that time.
+fn linked_steps(link: Str, view: Str, row: Int) -> List<Text> {
+  cells = between(anonymous().get("{link}/{view}").body, "<tr><td>", "</tr>")[row]
+  between(cells, "<a href=\"{link}?page=", "</a>").map(anchor => {
+    [page, number, time] =
+      anchor.replace("#step-", " ").replace("\">", " ").words().list() else panic("it has three")
+    step = shown_steps("{link}?page={page}")
+        .first_where(step => step.starts_with("{number}|{time}|"))
+      else panic("the step isn't there")
+    "{page}:{number} {step.split('|').list()[3]}"
+  })
+}
+
+test "each of a frame's times leads to its step" {
+  with_server(() => {
+    expect linked_steps(link_of("zone-1", kiln_3), "frames", 5)
+      == ["1:12 queued", "1:20 sent", "1:21 passed on", "1:21 passed on", "1:25 ack"]
+
+    // Frame 66's steps are on both sides of a page break.
+    link = link_of("c", one_lost())
+    expect linked_steps(link, "frames", 66)
+      == ["1:199 sent", "1:199 sent", "1:200 passed on", "1:200 passed on", "2:201 ack"]
+    expect linked_steps(link, "frames?page=2", 100)
+      == ["5:901 sent", "5:901 sent", "5:902 ack of undelivered frame"]
+  })
+}
+
+fn fate_counts(address: Str) -> List<Text> {
+  between(anonymous().get(address).body, "<p>Over the whole link: ", ".</p>")
+}
+
+test "every page of frames counts the fates of the whole link" {
+  with_server(() => {
+    link = link_of("c", one_lost())
+    for query in ["", "page=2", "page=3", "page=4", "page=5", "to=5", "from=2000000"] {
+      expect fate_counts("{link}/frames?{query}")
+        == ["300 passed on, 3 held, 696 dropped, 1 lost, 0 unanswered, 0 queued"]
+    }
+
+    expect fate_counts("{link_of("a", every_fate)}/frames")
+      == ["0 passed on, 1 held, 1 dropped, 1 lost, 2 unanswered, 1 queued"]
+    for page in [6, 0, -1, Int.max_value(), Int.min_value()] {
+      expect anonymous().get("{link}/frames?page={page}").status() == 404
+    }
+  })
+}
+
+// Returns each input of a page's form, as its name and its value.
+fn form_values(address: Str) -> List<Text> {
+  between(anonymous().get(address).body, "<input ", ">").map(input => {
+    "{between(input, `name="`, `"`)[0]}={between(input, `value="`, `"`)[0]}"
+  })
+}
+
+test "the frames' form, paging and download keep their settings" {
+  with_server(() => {
+    link = link_of("c", one_lost())
+    span = "from=100000&to=349000"
+    (first, second) = ("{link}/frames?{span}&page=1", "{link}/frames?{span}&page=2")
+    labels = ["First", "Previous", "Next", "Last"]
+    expect labels.map(label => target(first, label)) == [none, none, some(second), some(second)]
+    expect labels.map(label => target(second, label)) == [some(first), some(first), none, none]
+    expect shown_rows(second) == frame_rows(link)[300..350]
+    expect anonymous().get("{link}/frames?{span}&page=3").status() == 404
+
+    expect target(second, "Download the frames (CSV)") == "{link}/frames.csv?{span}"
+    expect anonymous().get(second).body.contains("<form action=\"{link}/frames\">")
+    expect form_values(second) == ["from=100000", "to=349000"]
+    expect form_values("{link}/frames") == ["from=", "to="]
+  })
+}
+
+test "a frame's payload is escaped, and its cells are under their own headings" {
+  with_server(() => {
+    address = "{link_of("zone-1", sample)}/frames"
+    expect table_rows(address)[..3] == [
+      "Frame|Seq|Payload|Offered (ms)|Sent (ms)|Arrived (ms)|Passed on (ms)|Released (ms)|Delay (ms)|Retransmissions|Fate|",
+      "0|255|1021 °C|0|0|110|110|130|110|1|passed on|",
+      "1|0|&lt;b&gt;1024&lt;/b&gt;|10|10|30|110|130|100|1|passed on|",
+    ]
+  })
+}
+
+test "a link with no traffic has nothing to show" {
+  with_server(() => {
+    link = link_of("flue", sample)
+    expect frame_rows(link).is_empty()
+    expect anonymous().get("{link}/frames?page=2").status() == 404
   })
 }

@@ -125,7 +125,7 @@ fn show(_: Anyone, request: Request, id: Str) -> Response {
     <a href="/replays/{id}/capture">Download the capture</a></p>
     <table>
     <tr><th>Link</th><th>Window size</th><th>Frames</th><th>Sent</th><th>Passed on</th>
-    <th>Timeouts</th><th>Retransmissions</th><th>Anomalies</th></tr>
+    <th>Timeouts</th><th>Retransmissions</th><th>Anomalies</th><th>Views</th></tr>
     {replay.links.map(link => link_row(id, link))}
     </table>
     <form method="post" action="/replays/{id}/delete">
@@ -146,7 +146,8 @@ fn link_row(id: Str, link: LinkSummary) -> Html {
   cells: List<Html> = counts.map(count => "<td>{count.with_commas()}</td>")
   """
     <tr><td><a href="/replays/{id}/links/{link.name}">{link.name}</a></td>
-    <td>{link.config.window}</td>{cells}{anomaly_cell(link.anomalies)}</tr>
+    <td>{link.config.window}</td>{cells}{anomaly_cell(link.anomalies)}
+    <td><a href="/replays/{id}/links/{link.name}/frames">Frames</a></td></tr>
     """
 }
 

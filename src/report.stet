@@ -10,6 +10,8 @@ pub const steps_per_page = 200
 // A link's steps are numbered from 1, across all of its pages.
 pub fn step_number(page: Int, index: Int) -> Int { (page - 1) * steps_per_page + index + 1 }
 
+pub fn page_of(step: Int) -> Int { step.ceil_div(steps_per_page) }
+
 // Pages are numbered from 1. A link with no steps has one page, which is empty.
 pub data LinkSummary {
   name: Text,

@@ -1,0 +1,99 @@
+// What the pages for a link's frames and gaps have in common: settings, a table and its paging.
+import markup
+import ./cells { Cell }
+import ./narrowing { Span }
+import ./report
+import ./retransmitter { Millis }
+import ./wording { or_blank }
+
+const rows_per_page = 200
+
+// Counts all of a view's rows, and keeps those of one page. Pages are numbered from 1.
+pub type Page<T> {
+  pub readonly number: Int,
+  pub readonly rows: List<T> = [],
+  pub readonly total: Size = 0,
+}
+
+pub fn page<T>(number: Int) -> Page<T> { Page { number } }
+
+pub fn Page.add(edit self, take row: T) {
+  if @total / rows_per_page + 1 == @number { @rows.push(row) }
+  @total += 1
+}
+
+// A view with no rows has one page, which says so.
+pub fn Page.last(self) -> Int { max(@total.ceil_div(rows_per_page), 1) }
+pub fn Page.exists(self) -> Bool { 1 <= @number <= @last() }
+
+// `name` is the setting's in the query, and `fallback` says what's used if it's left out.
+pub data Setting { name: Text, label: Text, value: Millis?, fallback: Text }
+
+pub fn span_settings(span: Span) -> List<Setting> {
+  [
+    Setting { name: "from", label: "From", value: span.from, fallback: "the start" },
+    Setting { name: "to", label: "To", value: span.to, fallback: "the end" },
+  ]
+}
+
+// `view` is the last part of the page's address.
+pub data Listing { replay_id: Text, link_name: Text, view: Text, settings: List<Setting> }
+
+fn Listing.link_address(self) -> Href { "/replays/{@replay_id}/links/{@link_name}" }
+
+// Returns an address with the settings that were given, and any page.
+fn Listing.address(self, extension: Str, page: Int? = none) -> Text {
+  var query = @settings.filter_map(setting => setting.value.map(time => "{setting.name}={time}"))
+  if page is some(number) { query.push("page={number}") }
+  "{@link_address()}/{@view}{extension}{if query.is_empty() { "" } else { "?" }}{query.join("&")}"
+}
+
+// The form has no page, so new settings start from the first.
+pub fn Listing.html<T>(
+  self,
+  summary: Html,
+  headings: [Text],
+  page: Page<T>,
+  cells_of: fn(T) -> List<Cell>,
+) -> Html {
+  inputs: List<Html> = @settings.map(setting => """
+    <label>{setting.label} <input name="{setting.name}" inputmode="numeric" size="15" value="{or_blank(setting.value)}" placeholder="{setting.fallback}"> ms</label>
+    """)
+
+  top: Html = """
+    <nav><a href="/replays/{@replay_id}">All links of this capture</a>
+    <a href="{@link_address()}">Steps</a>
+    <a href="{@link_address()}/frames">Frames</a>
+    <a href="{@address(".csv")}">Download the {@view} (CSV)</a></nav>
+    <form action="{@link_address()}/{@view}">{inputs}<button>Show</button></form>
+    {summary}
+    """
+
+  if page.rows.is_empty() {
+    return "{top}<p>There's nothing to show: no {@view} were found.</p>"
+  }
+
+  head: List<Html> = headings.map(heading => "<th>{heading}</th>")
+  rows: List<Html> = page.rows.map(row => "<tr>{cells_of(row).map(cell => @cell(cell))}</tr>\n")
+  navigation = @navigation(page.number, page.last())
+  "{top}{navigation}<table><tr>{head}</tr>\n{rows}</table>{navigation}"
+}
+
+fn Listing.cell(self, cell: Cell) -> Html {
+  match cell {
+    :plain(_) | :time(none) => "<td>{cell.text()}</td>"
+    :payload(text) => "<td><code>{text}</code></td>"
+    :time(some(mark)) => """
+      <td><a href="{@link_address()}?page={report.page_of(mark.step)}#step-{mark.step}">{mark.at}</a></td>
+      """
+  }
+}
+
+fn Listing.navigation(self, page: Int, last: Int) -> Html {
+  var links = List<Html>()
+  for (label, to) in [("First", 1), ("Previous", page - 1), ("Next", page + 1), ("Last", last)] {
+    if to != page and 1 <= to <= last { links.push("<a href=\"{@address("", to)}\">{label}</a>") }
+  }
+
+  if last == 1 { "" } else { "<nav><span>Page {page} of {last}</span>{links}</nav>" }
+}
