@@ -1,5 +1,6 @@
 // The rows of a link's frames and gaps. A page and its spreadsheet show the same cells.
 import ./frames { Frame, Mark }
+import ./gaps { Gap }
 import ./retransmitter { Config }
 import ./sequence
 import ./wording { or_blank }
@@ -31,5 +32,22 @@ pub fn of_frame(frame: Frame, config: Config) -> List<Cell> {
     :plain(or_blank(frame.delay())),
     :plain("{frame.journey.retransmissions}"),
     :plain(frame.fate().label),
+  ]
+}
+
+pub const gap_columns: List<Text> = [
+  "kind", "first_frame", "last_frame", "frames", "from_ms", "to_ms", "worst_delay_ms", "cause",
+]
+
+pub fn of_gap(gap: Gap) -> List<Cell> {
+  [
+    :plain(gap.kind.name),
+    :plain("{gap.first}"),
+    :plain("{gap.last}"),
+    :plain("{gap.last - gap.first + 1}"),
+    :time(gap.from),
+    :time(gap.to),
+    :plain(or_blank(gap.worst_delay)),
+    :plain(gap.cause.label()),
   ]
 }

@@ -6,6 +6,15 @@ import ./steps { Step }
 pub type Kind = late | missing
 pub type Cause = window_full | retransmitted | slow_line | fate(Fate)
 
+pub fn Cause.label(self) -> Str {
+  match self {
+    :window_full => "window full"
+    :retransmitted => "retransmitted"
+    :slow_line => "slow line"
+    :fate(fate) => fate.label
+  }
+}
+
 // `first` and `last` are frames. A missing gap has no end and no worst delay.
 pub data Gap {
   kind: Kind,

@@ -12,6 +12,7 @@ pub fn View.html(self) -> Html {
   overview: Html = """
     <nav><a href="/replays/{@replay_id}">All links of this capture</a>
     <a href="/replays/{@replay_id}/links/{@link.name}/frames">Frames</a>
+    <a href="/replays/{@replay_id}/links/{@link.name}/gaps">Gaps</a>
     <a href="/replays/{@replay_id}/links/{@link.name}/events.csv">Download the events (CSV)</a></nav>
     <p>Window size {config.window}, timeout {config.timeout} ms.
     The receiver passed on {@link.final.passed.with_commas()} of {@link.final.offered.with_noun("frame", "frames")},

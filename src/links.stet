@@ -8,9 +8,12 @@ import ./cells
 import ./event_sheet
 import ./frame_page
 import ./frames
+import ./gap_page
+import ./gaps { Gap }
 import ./layout
 import ./link_page
-import ./narrowing { SpanQuery }
+import ./listing
+import ./narrowing { GapQuery, GapSettings, SpanQuery }
 import ./report { LinkSummary }
 import ./state { database, State }
 import ./steps { Step }
@@ -23,6 +26,8 @@ pub fn add_routes(edit router: http.Router<()>) {
   router.with(http.Options { cpu: 20s }, group => {
     group.read("GET /replays/:id/links/:name/frames", show_frames)
     group.stream("GET /replays/:id/links/:name/frames.csv", download_frames)
+    group.read("GET /replays/:id/links/:name/gaps", show_gaps)
+    group.stream("GET /replays/:id/links/:name/gaps.csv", download_gaps)
   })
 }
 
@@ -86,11 +91,11 @@ fn show_frames(
   request: Request,
   id: Str,
   name: Str,
-  span_query: SpanQuery,
+  query: SpanQuery,
   wanted: Wanted,
 ) -> Response {
   (kiln, link) = database.read(request, state => find_link(state, id, name))
-  var view = frame_page.View(span_query.read(), wanted.page)
+  var view = frame_page.View(query.read(), wanted.page)
   frames.for_each(
     link.page_count(),
     page => read_page(request, id, name, page),
@@ -106,10 +111,10 @@ fn download_frames(
   request: Request,
   id: Str,
   name: Str,
-  span_query: SpanQuery,
+  query: SpanQuery,
 ) {
   (_, link) = database.read(request, state => find_link(state, id, name))
-  span = span_query.read()
+  span = query.read()
   send_sheet(edit out, "{name}-frames.csv", body => {
     send_row(edit body, cells.frame_columns)
     frames.for_each(
@@ -121,5 +126,58 @@ fn download_frames(
         }
       },
     )
+  })
+}
+
+// Gaps are found among all of the frames and then narrowed, so each is whole.
+fn for_each_gap(
+  request: Request,
+  id: Str,
+  link: LinkSummary,
+  given: GapSettings,
+  visit: fn(Gap) fails error.Error,
+) {
+  late = given.late_on(link.config)
+  gaps.for_each(
+    late,
+    link.page_count(),
+    page => read_page(request, id, link.name, page),
+    gap => {
+      if given.span.overlaps(gap) { visit(gap) }
+    },
+  )
+}
+
+fn show_gaps(
+  _: Anyone,
+  request: Request,
+  id: Str,
+  name: Str,
+  query: GapQuery,
+  wanted: Wanted,
+) -> Response {
+  (kiln, link) = database.read(request, state => find_link(state, id, name))
+  given = query.read()
+  var page = listing.page<Gap>(wanted.page)
+  for_each_gap(request, id, link, given, gap => page.add(gap))
+  if not page.exists() { fail error.not_found() }
+  layout.respond("{kiln}: {name}'s gaps", gap_page.html(id, link, given, page))
+}
+
+fn download_gaps(
+  _: Anyone,
+  edit out: http.Stream,
+  request: Request,
+  id: Str,
+  name: Str,
+  query: GapQuery,
+) {
+  (_, link) = database.read(request, state => find_link(state, id, name))
+  given = query.read()
+  send_sheet(edit out, "{name}-gaps.csv", body => {
+    send_row(edit body, cells.gap_columns)
+    for_each_gap(request, id, link, given, gap => {
+      send_row(edit body, cells.of_gap(gap).map(cell => cell.text()))
+    })
   })
 }

@@ -64,6 +64,7 @@ pub fn Listing.html<T>(
     <nav><a href="/replays/{@replay_id}">All links of this capture</a>
     <a href="{@link_address()}">Steps</a>
     <a href="{@link_address()}/frames">Frames</a>
+    <a href="{@link_address()}/gaps">Gaps</a>
     <a href="{@address(".csv")}">Download the {@view} (CSV)</a></nav>
     <form action="{@link_address()}/{@view}">{inputs}<button>Show</button></form>
     {summary}

@@ -2,7 +2,8 @@
 import error
 import server/http
 import ./capture
-import ./retransmitter { Millis, max_millis }
+import ./gaps { Gap }
+import ./retransmitter { Config, Millis, max_millis }
 
 pub data SpanQuery is http.Query { from: Text = "", to: Text = "" }
 
@@ -26,6 +27,20 @@ fn read_time(name: Literal, text: Str) -> Millis? {
 }
 
 pub fn Span.has(self, time: Millis) -> Bool { (@from else 0) <= time <= (@to else max_millis) }
+
+pub fn Span.overlaps(self, gap: Gap) -> Bool {
+  gap.from.at <= (@to else max_millis) and (@from else 0) <= (gap.to?.at else max_millis)
+}
+
+pub data GapQuery is http.Query { from: Text = "", to: Text = "", late: Text = "" }
+pub data GapSettings { span: Span, late: Millis? }
+
+pub fn GapQuery.read(self) -> GapSettings {
+  GapSettings { span: SpanQuery { from: @from, to: @to }.read(), late: read_time("late", @late) }
+}
+
+// Returns the delay that a late frame's is over.
+pub fn GapSettings.late_on(self, config: Config) -> Millis { @late else config.timeout }
 
 test "a setting is a time as a capture writes it, or is blank" {
   (text, time): (Str, Millis?) =

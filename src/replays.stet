@@ -147,7 +147,7 @@ fn link_row(id: Str, link: LinkSummary) -> Html {
   """
     <tr><td><a href="/replays/{id}/links/{link.name}">{link.name}</a></td>
     <td>{link.config.window}</td>{cells}{anomaly_cell(link.anomalies)}
-    <td><a href="/replays/{id}/links/{link.name}/frames">Frames</a></td></tr>
+    <td><a href="/replays/{id}/links/{link.name}/frames">Frames</a> <a href="/replays/{id}/links/{link.name}/gaps">Gaps</a></td></tr>
     """
 }
 

@@ -1,0 +1,54 @@
+// The page that lists a link's gaps.
+import markup
+import ./cells
+import ./gaps { Cause, Gap }
+import ./listing { Listing, Page, Setting }
+import ./narrowing { GapSettings }
+import ./report { LinkSummary }
+
+const headings: List<Text> = [
+  "Kind", "First frame", "Last frame", "Frames", "From (ms)", "To (ms)", "Worst delay (ms)",
+  "Cause",
+]
+
+pub fn html(replay_id: Str, link: LinkSummary, given: GapSettings, page: Page<Gap>) -> Html {
+  var causes = List<Cause>()
+  for gap in page.rows { causes.push_unique(gap.cause) }
+  explained: List<Html> = causes.map(cause => "<p><b>{cause.label()}</b>: {explanation(cause)}</p>")
+
+  summary: Html = """
+    <p>A frame is missing if it wasn't passed on, and late if that took over {given.late_on(link.config)} ms from its offer.</p>
+    {explained}
+    """
+
+  late = Setting {
+    name: "late",
+    label: "Late after",
+    value: given.late,
+    fallback: "{link.config.timeout}",
+  }
+
+  settings = listing.span_settings(given.span) + [late]
+  Listing { replay_id, link_name: link.name, view: "gaps", settings }.html(
+    summary,
+    headings,
+    page,
+    gap => cells.of_gap(gap),
+  )
+}
+
+fn explanation(cause: Cause) -> Str {
+  match cause {
+    :window_full => "The gap's first frame waited longer for room in the window than it then took to be passed on."
+    :retransmitted => "The gap's first frame timed out, and was sent again before it was passed on."
+    :slow_line =>
+      "The gap's first frame was slow to get through, though it wasn't sent again before it did."
+    :fate(:dropped) => "The gap's first frame arrived only while it was beyond the receiver's window, so the receiver threw it away."
+    :fate(:lost) => "The gap's first frame never arrived, but an acknowledgment released it, so the controller stopped sending it."
+    :fate(:unanswered) => "The gap's first frame was sent, but had neither arrived nor been acknowledged when the capture ended."
+    :fate(:queued) =>
+      "The gap's first frame was still waiting for room in the window when the capture ended."
+    :fate(:passed_on | :held) =>
+      panic("a missing gap starts with the frame that the receiver awaits")
+  }
+}
