@@ -1,6 +1,8 @@
 // These tests run the real server on a simulated network, disk and clock.
+import codec
 import csv
 import multipart
+import sha256
 import tasks
 import server/scenarios { Reply, anonymous, power_loss, start, wait }
 import server/slots
@@ -886,5 +888,36 @@ test "the gaps' form, paging and download keep their settings" {
     // Exactly 200 rows take one page.
     expect gap_rows(link, "late=0&to=39900").size == 200
     expect anonymous().get("{link}/gaps?late=0&to=39900&page=2").status() == 404
+  })
+}
+
+test "the sample's events are byte for byte what they were before there were views" {
+  (name, sum) = each(
+    ("zone-1", "ddeee06911cf5a7e88710cc057211b40c7cc4a3e92e1b4738435af0fef93b7c5"),
+    ("flue", "ac4648fe72728fb682f1b8d5bcabb3c608246447de856ac9baca9d0445242840"),
+  )
+
+  with_server(() => {
+    sheet = anonymous().get("{link_of(name, kiln_3)}/events.csv").bytes()
+    expect codec.hex(sha256.sha256(sheet)) == sum
+  })
+}
+
+test "views that race each other and a deletion are whole, or aren't found" {
+  with_server(() => {
+    address = replay_of("K1", long_capture())
+    paths = views.map(view => "{address}/links/a/{view}")
+    whole = paths.map(path => copy anonymous().get(path).body)
+    replies = simulate(only: [], () => tasks.map_index(5, i => {
+      if i < 4 {
+        anonymous().get(paths[i])
+      } else {
+        anonymous().post("{address}/delete", "", :form)
+      }
+    }))
+
+    for i, body in whole { expect replies[i].status() == 404 or replies[i].body == body }
+    expect replies[4].status() == 303
+    for path in paths { expect anonymous().get(path).status() == 404 }
   })
 }

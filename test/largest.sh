@@ -55,17 +55,39 @@ wait $other || fail "the other download failed"
 cmp reply other.csv
 expect "its rows" $((steps + 1)) "$(wc -l <reply)"
 
+# Nearly all of the frames are queued at once, which is the most that a view has to keep in memory.
+link="$replay/links/a"
+curl -sf -o other.csv "$link/frames.csv" &
+other=$!
+expect "the last page of frames" 200 "$(status "$link/frames?page=$(((frames + 199) / 200))")"
+grep -q "<tr><td>$((frames - 1))</td>" reply || fail "the last frame is missing"
+grep -q "0 dropped, 1,841,500 lost, 0 unanswered" reply || fail "the fates are miscounted"
+expect "the gaps" 200 "$(status "$link/gaps")"
+grep -q "<td>missing</td><td>0</td><td>$((frames - 1))</td>" reply || fail "the gap is missing"
+expect "the gaps' spreadsheet" 200 "$(status "$link/gaps.csv")"
+expect "its row" "missing,0,$((frames - 1)),$frames,0,,,lost" "$(sed 1d reply | tr -d '"\r')"
+expect "a spreadsheet of no frames" 200 "$(status "$link/frames.csv?from=1")"
+expect "its rows" 1 "$(wc -l <reply)"
+wait $other || fail "the frames' download failed"
+expect "the frames' rows" $((frames + 1)) "$(wc -l <other.csv)"
+
 expect "the capture" 200 "$(status "$replay/capture")"
 cmp reply capture.txt
 
 # The replay is deleted during a download, which mustn't pass for a whole spreadsheet. curl exits
 # with 18 for a reply that's cut short.
-{ curl -s "$replay/links/a/events.csv" && echo 0 >download.status || echo $? >download.status; } | {
+download() { curl -s "$link/$1.csv" && echo 0 >"$1.status" || echo $? >"$1.status"; }
+download frames | {
   read -r _
-  expect "the deletion" 303 "$(status -X POST "$replay/delete")"
+  download events | {
+    read -r _
+    expect "the deletion" 303 "$(status -X POST "$replay/delete")"
+    cat >/dev/null
+  }
   cat >/dev/null
 }
-expect "the interrupted download" 18 "$(cat download.status)"
+expect "the interrupted download" 18 "$(cat events.status)"
+expect "the interrupted download of frames" 18 "$(cat frames.status)"
 
 echo >>capture.txt
 expect "one byte more" 413 "$(status -F kiln=K1 -F capture=@capture.txt "$URL/replays")"
