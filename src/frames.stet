@@ -1,6 +1,10 @@
 // Works out what became of each of a link's frames, from its steps.
+import ./frame_rules {
+  goes_on, is_in_turn, journey_keeps_up, leaves_alone, offer_stands, is_journey_of, is_offer_of,
+  is_orderly, is_row_of, totals_show_progress,
+}
 import ./retransmitter { Millis }
-import ./steps { Progress, Step }
+import ./steps { Progress, Step, progress_before }
 
 // When something happened, and the number of the step that shows it.
 pub data Mark { step: Size, at: Millis }
@@ -47,48 +51,146 @@ data Offer { mark: Mark, payload: Text }
 pub type Tracker {
   step_count: Size = 0,
   progress: Progress = Progress {},
-  taken: Size = 0,                     // This many frames have been given out.
-  offers: Deque<Offer> = Deque(),      // of the frames after those
-  journeys: Deque<Journey> = Deque(),  // of the same frames, as far as they've been sent
+  taken: Size = 0,                                // This many frames have been given out.
+  offers: Deque<Offer> = Deque(),                 // of the frames after those
+  journeys: Deque<Journey> = Deque(),             // of the same frames, as far as they've been sent
+  steps: ProofOnly<List<Step>> = proof_only([]),  // all that were added
+  rows: ProofOnly<List<Frame>> = proof_only([]),  // all that were given out
 }
+  // The frames that were given out are the link's first ones, in order, as all of its steps have
+  // them.
+  claim if is_orderly(@steps) {
+    every frame, row in @rows { is_row_of(row, frame, @steps) }
+  }
+  claim @taken == @rows.size and @step_count == @steps.size
+  claim @progress == progress_before(@steps, @steps.size)
+  claim if is_orderly(@steps) {
+    @offers.size == @progress.offered - @taken and @journeys.size == max(@progress.sent - @taken, 0)
+  }
+  claim if is_orderly(@steps) {
+    every i in 0..@offers.size {
+      is_offer_of(@offers[i].mark, @offers[i].payload, @taken + i, @steps)
+    }
+  }
+  claim if is_orderly(@steps) {
+    every i in 0..@journeys.size { is_journey_of(@journeys[i], @taken + i, @steps) }
+  }
 
 pub fn Tracker.new() -> Tracker { Tracker {} }
 
 pub fn Tracker.add(edit self, step: Step) {
+  require @taken <= @progress.sent
+  claim @steps == old @steps + [step] and @rows == old @rows
+
   @step_count += 1
   mark = Mark { step: @step_count, at: step.at }
   if step.event is :queued(frame, payload) | :sent(frame, payload) and frame == @progress.offered {
     @offers.push_back(Offer { mark, payload })
   }
 
-  match step.event {
-    :sent(_, _) => @journeys.push_back(Journey { sent: mark })
-    :timed_out(run) => for frame in step.after.released..step.after.sent {
-      @journeys[frame - @taken].resend(run.count)
+  follow(edit @journeys, @taken, @progress, step, mark)
+  @progress = step.after
+  @steps = proof_only(@steps + [step])
+
+  proof if is_orderly(@steps) {
+    spec earlier = old @steps
+    prove is_orderly(earlier) and is_in_turn(old @progress, step)
+    totals_show_progress(earlier, old @progress.offered)
+    totals_show_progress(earlier, old @progress.sent)
+    prove every i in 0..(old @offers).size {
+      is_offer_of(@offers[i].mark, @offers[i].payload, @taken + i, @steps)
+    } by {
+      offer_stands(@offers[i].mark, @offers[i].payload, @taken + i, earlier, step)
     }
-    :held(frame) => @journeys[frame - @taken].hold(mark)
-    :passed_on(frame, _) => @journeys[frame - @taken].pass_on(mark)
-    :duplicate(frame) | :recv_beyond_window(frame) => @journeys[frame - @taken].arrive(mark)
-    :acknowledged(_) | :ack_undelivered(_) => for frame in @progress.released..step.after.released {
-      @journeys[frame - @taken].released = mark
+
+    prove every i in 0..@journeys.size { is_journey_of(@journeys[i], @taken + i, @steps) } by {
+      journey_keeps_up(journey_at(old @journeys, i), @journeys[i], @taken + i, earlier, step, mark)
+    }
+
+    prove every frame in 0..@rows.size { is_row_of(@rows[frame], frame, @steps) } by {
+      offer_stands(@rows[frame].offered, @rows[frame].payload, frame, earlier, step)
+      journey_keeps_up(@rows[frame].journey, @rows[frame].journey, frame, earlier, step, mark)
+    }
+  }
+}
+
+spec fn journey_at(journeys: Deque<Journey>, i: Int) -> Journey {
+  if 0 <= i < journeys.size { journeys[i] } else { Journey {} }
+}
+
+// Applies a step to the journeys, which are of the frames from `first` on.
+fn follow(edit journeys: Deque<Journey>, first: Size, before: Progress, step: Step, mark: Mark) {
+  spec is_in_step = is_in_turn(before, step) and first + (old journeys).size == before.sent
+  claim if is_in_step { first + journeys.size == step.after.sent }
+  claim if is_in_step {
+    every i in 0..journeys.size {
+      goes_on(journey_at(old journeys, i), journeys[i], first + i, before, step, mark)
+    }
+  }
+
+  // A step about an earlier frame would panic.
+  claim if is_in_step { leaves_alone(first, before, step) }
+
+  match step.event {
+    :sent(_, _) => journeys.push_back(Journey { sent: mark })
+    :timed_out(run) => for frame in step.after.released..step.after.sent {
+      invariant if is_in_step {
+        every i in 0..journeys.size {
+          if step.after.released <= first + i < frame {
+            goes_on((old journeys)[i], journeys[i], first + i, before, step, mark)
+          } else {
+            journeys[i] == (old journeys)[i]
+          }
+        }
+      }
+
+      journeys[frame - first].resend(run.count)
+    }
+    :held(frame) => journeys[frame - first].hold(mark)
+    :passed_on(frame, _) => journeys[frame - first].pass_on(mark)
+    :duplicate(frame) | :recv_beyond_window(frame) => journeys[frame - first].arrive(mark)
+    :acknowledged(_) | :ack_undelivered(_) => for frame in before.released..step.after.released {
+      invariant if is_in_step {
+        every i in 0..journeys.size {
+          if before.released <= first + i < frame {
+            journeys[i] == Journey { ..(old journeys)[i], released: mark }
+          } else {
+            journeys[i] == (old journeys)[i]
+          }
+        }
+      }
+
+      journeys[frame - first].released = mark
     }
     :queued(_, _) | :repeated_ack(_) | :ack_stale(_) | :ack_unsent(_) | :recv_unsent(_) => {}
   }
-
-  @progress = step.after
 }
 
 // Returns the next frame, if no later step can change it.
 pub fn Tracker.take_settled(edit self) -> Frame? {
+  claim @steps == old @steps
+  claim @rows == if result is some(row) { old @rows + [row] } else { old @rows }
+
   if @journeys.size > open_frames { @take_remaining() } else { none }
 }
 
 // Returns the next frame as it stands. This is for after the link's last step.
 pub fn Tracker.take_remaining(edit self) -> Frame? {
+  claim @steps == old @steps
+  claim @rows == if result is some(row) { old @rows + [row] } else { old @rows }
+
+  // It runs out just when every frame that was offered has its row.
+  claim if is_orderly(@steps) {
+    (result is none) == ((old @rows).size == progress_before(@steps, @steps.size).offered)
+  }
+
+  proof if is_orderly(@steps) { totals_show_progress(@steps, @taken) }
   Offer { mark, payload } = try @offers.pop_front()
   journey = @journeys.pop_front() else Journey {}
+  row = Frame { number: @taken, payload, offered: mark, journey }
   @taken += 1
-  Frame { number: @taken - 1, payload, offered: mark, journey }
+  @rows = proof_only(@rows + [row])
+  row
 }
 
 fn Journey.arrive(edit self, mark: Mark) {
