@@ -1,5 +1,6 @@
 // Finds the runs of a link's frames that are late or missing.
 import ./frames { Fate, Frame, Mark }
+import ./gap_rules { and_any, covers, gaps_with, is_gap_in, is_in_order, is_numbered, kind_of }
 import ./retransmitter { Millis }
 import ./steps { Step }
 
@@ -57,23 +58,54 @@ fn Gap.extend(edit self, next: Gap) {
 }
 
 // Reads a link's frames in order, and gives out each gap as it ends.
-pub type Finder { late: Millis, open: Gap? = none }
+pub type Finder {
+  late: Millis,
+  open: Gap? = none,
+  rows: ProofOnly<List<Frame>> = proof_only([]),  // all that were added
+  ended: ProofOnly<List<Gap>> = proof_only([]),   // all that were given out
+}
+  claim if is_numbered(@rows) {
+    every gap in @ended {
+      is_gap_in(gap, @rows, @late) and gap.last < (@open?.first else @rows.size - 1)
+    }
+  }
+  claim if is_numbered(@rows) and @open is some(gap) {
+    is_gap_in(gap, @rows, @late) and gap.last == @rows.size - 1
+  }
+  claim if is_numbered(@rows) and @open is none and @rows.last() is some(row) {
+    kind_of(row, @late) is none
+  }
+  claim if is_numbered(@rows) { covers(and_any(@ended, @open), @rows, @late) }
+  claim if is_numbered(@rows) { is_in_order(@ended) }
 
 pub fn Finder.new(late: Millis) -> Finder { Finder { late } }
 
 // Returns the gap that ended just before this frame, if one did.
 pub fn Finder.add(edit self, frame: Frame) -> Gap? {
+  claim @rows == old @rows + [frame] and @late == old @late
+  claim @ended == and_any(old @ended, result)
+
+  @rows = proof_only(@rows + [frame])
   found = gap_of(frame, @late)
   if edit @open is some(gap) and found is some(next) and next.kind == gap.kind {
     gap.extend(next)
     return none
   }
 
+  @ended = proof_only(and_any(@ended, @open))
   replace(edit @open, found)
 }
 
 // Returns the gap that runs to the link's last frame, if one does.
-pub fn Finder.finish(self) -> Gap? { @open }
+pub fn Finder.finish(self) -> Gap? {
+  spec found = and_any(@ended, result)
+  claim if is_numbered(@rows) { covers(found, @rows, @late) and is_in_order(found) }
+  claim if is_numbered(@rows) {
+    every gap in found { is_gap_in(gap, @rows, @late) }
+  }
+
+  @open
+}
 
 // Calls `visit` with each gap of a link, in order. `read_page` returns a page of its steps.
 pub fn for_each<E>(
