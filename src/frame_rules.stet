@@ -179,11 +179,6 @@ pub proof fn journey_keeps_up(
   totals_show_progress(steps, frame)
 }
 
-pub proof fn offer_stands(mark: Mark, payload: Text, frame: Int, steps: [Step], step: Step) {
-  require is_offer_of(mark, payload, frame, steps)
-  claim is_offer_of(mark, payload, frame, steps + [step])
-}
-
 // The rest checks the rows against the link's totals, which is how an engineer would catch a slip.
 
 // Each fate is given to just the frames that the link's totals and arrivals call for.

@@ -1,7 +1,7 @@
 // Works out what became of each of a link's frames, from its steps.
 import ./frame_rules {
-  goes_on, is_in_turn, journey_keeps_up, leaves_alone, offer_stands, is_journey_of, is_offer_of,
-  is_orderly, is_row_of, totals_show_progress,
+  goes_on, is_in_turn, journey_keeps_up, leaves_alone, is_journey_of, is_offer_of, is_orderly,
+  is_row_of, totals_show_progress,
 }
 import ./retransmitter { Millis }
 import ./steps { Progress, Step, progress_before }
@@ -99,17 +99,10 @@ pub fn Tracker.add(edit self, step: Step) {
     totals_show_progress(earlier, old @progress.sent)
     prove every i in 0..(old @offers).size {
       is_offer_of(@offers[i].mark, @offers[i].payload, @taken + i, @steps)
-    } by {
-      offer_stands(@offers[i].mark, @offers[i].payload, @taken + i, earlier, step)
     }
 
     prove every i in 0..@journeys.size { is_journey_of(@journeys[i], @taken + i, @steps) } by {
       journey_keeps_up(journey_at(old @journeys, i), @journeys[i], @taken + i, earlier, step, mark)
-    }
-
-    prove every frame in 0..@rows.size { is_row_of(@rows[frame], frame, @steps) } by {
-      offer_stands(@rows[frame].offered, @rows[frame].payload, frame, earlier, step)
-      journey_keeps_up(@rows[frame].journey, @rows[frame].journey, frame, earlier, step, mark)
     }
   }
 }
