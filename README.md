@@ -1,6 +1,6 @@
 # Kiln Link Window Console
 
-An HTTP service that replays a kiln's captured link traffic through a sliding-window retransmitter. Each link gets a page with its window at every step, a timeline of timeouts and retransmissions, and any acknowledgment that made no sense. Its events download as a spreadsheet.
+An HTTP service that replays a kiln's captured link traffic through a sliding-window retransmitter. Each link gets a page with its window at every step, a timeline of timeouts and retransmissions, and any acknowledgment that made no sense. Two more views show what became of each frame, and list the gaps where frames were late or missing. The events, the frames and the gaps each download as a spreadsheet.
 
 ## Running it
 
@@ -11,6 +11,7 @@ Open http://127.0.0.1:8080 and upload a capture, or:
 
     replay=$(curl -s -w '%{redirect_url}' -F 'kiln=Kiln 3' -F capture=@samples/kiln-3.txt 127.0.0.1:8080/replays)
     curl "$replay/links/zone-1/events.csv"
+    curl "$replay/links/zone-1/gaps.csv?late=150"
 
 `HOST`, `PORT` and `DATA` set the address and the data folder, and `HOSTS` lists the names that the server answers to. **Nobody signs in,** so keep it on a private network. The densest captures need 3 GB of memory, and about 350 MB of disk each.
 
@@ -21,8 +22,16 @@ Open http://127.0.0.1:8080 and upload a capture, or:
 | `GET /replays/ID` | Sums up each link |
 | `GET /replays/ID/links/NAME?page=1` | Shows a link's steps, 200 to a page |
 | `GET /replays/ID/links/NAME/events.csv` | Downloads all of a link's steps |
+| `GET /replays/ID/links/NAME/frames?page=1` | Shows each frame's times, delay, retransmissions and fate, 200 to a page, and counts the fates |
+| `GET /replays/ID/links/NAME/frames.csv` | Downloads those rows |
+| `GET /replays/ID/links/NAME/gaps?page=1` | Shows each run of late or missing frames and its cause, 200 to a page |
+| `GET /replays/ID/links/NAME/gaps.csv` | Downloads those rows |
 | `GET /replays/ID/capture` | Downloads the capture as it was uploaded |
 | `POST /replays/ID/delete` | Deletes the replay and its capture |
+
+The frames and the gaps take `from` and `to`, which keep the frames offered in that span and the gaps that overlap it. The gaps also take `late`, the longest delay that's on time, which is the link's timeout if left out. All three are in milliseconds. On these pages, each time links to its step. NOTES.md defines the fates and the causes.
+
+Both views are worked out from a link's stored steps at each request. On the densest captures a page takes about a second and 100 MB of memory, so with 3 GB, those past about 20 at once get 503.
 
 ## Captures
 
@@ -58,6 +67,20 @@ These start from the records that were read. Reading them from the file is only 
 
 **A capture's report.** Each link of a capture that can be read gets its own replay, split into pages that hold every step in order. Its totals add up those steps, and it notes each page that has timeouts or anomalies, and no other of its pages. This stops at the data. Showing it is only tested.
 
+**A link's frames,** for any steps that move frames on in their turn, as a replay's are proved to:
+
+- Every frame offered has exactly one row, in order. The row has that frame's payload, the first step at which it was offered, sent, arrived, passed on and released, and the number of timeouts while it was in the window. src/frame_rules.stet says so in terms of the steps alone.
+- Its fate is the one that the link's totals and arrivals call for, and the rows' retransmissions add up to the link's.
+
+A row is given out once 256 later frames have been sent. That no later step is about that frame is checked at each step, and one that was would fail the request.
+
+**A link's gaps,** for any such rows and any `late`:
+
+- Every late or missing frame is in exactly one gap, and no other frame is in any.
+- The gaps are in order. Each is a longest run of its kind, with the right times, worst delay and cause.
+
+These are proved of the code that's given the steps, or the rows, one at a time. The loops that feed it from the stored pages and pass its answers on are only tested. So are narrowing, paging, the page's counts of fates and the showing of each cell.
+
 **The stored data,** for every route, and assuming that Stet's store works as documented:
 
 - A replay is saved with all of its pages, each with the right number and count of steps, and with no others. It's deleted with all of them. In between, neither it nor its pages change.
@@ -73,6 +96,7 @@ The first of the rules on stored data is also checked at every change, which is 
 
 - Reading a capture, including generated ones that have to read back as they were written.
 - That the rules of a replay fit a real link. Replays are compared with a model of a live one on a noisy line, and not with the controllers themselves.
-- The pages, with their totals and the links between them, the timeline and the spreadsheet.
+- The pages, with their totals and the links between them, the timeline and the spreadsheets.
+- The frames and gaps of generated noisy links, against slow models.
 - Uploads and deletions through crashes and disk faults, requests that race, the limits on what's stored, and the 429 for an upload that waits too long.
-- On the built server: the largest capture, a deletion during a download, and the 1 GiB quota, with its being freed by a deletion. test/quota.sh needs that much free disk.
+- On the built server: the largest capture through every route, a deletion during a download, and the 1 GiB quota, with its being freed by a deletion. test/quota.sh needs that much free disk.
