@@ -72,7 +72,7 @@ These start from the records that were read. Reading them from the file is only 
 - Every frame offered has exactly one row, in order. The row has that frame's payload, the first step at which it was offered, sent, arrived, passed on and released, and the number of timeouts while it was in the window. src/frame_rules.stet says so in terms of the steps alone.
 - Its fate is the one that the link's totals and arrivals call for, and the rows' retransmissions add up to the link's.
 
-A row is given out once 256 later frames have been sent. That no later step is about that frame is checked at each step, and one that was would fail the request.
+To save memory, a row may be given out as soon as 256 later frames have been sent. That no later step is about its frame is checked at each step, and such a step would fail the request.
 
 **A link's gaps,** for any such rows and any `late`:
 

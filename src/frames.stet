@@ -76,7 +76,11 @@ pub type Tracker {
     every i in 0..@journeys.size { is_journey_of(@journeys[i], @taken + i, @steps) }
   }
 
-pub fn Tracker.new() -> Tracker { Tracker {} }
+pub fn Tracker.new() -> Tracker {
+  claim result.steps.is_empty() and result.rows.is_empty()
+
+  Tracker {}
+}
 
 pub fn Tracker.add(edit self, step: Step) {
   require @taken <= @progress.sent

@@ -78,7 +78,11 @@ pub type Finder {
   claim if is_numbered(@rows) { covers(and_any(@ended, @open), @rows, @late) }
   claim if is_numbered(@rows) { is_in_order(@ended) }
 
-pub fn Finder.new(late: Millis) -> Finder { Finder { late } }
+pub fn Finder.new(late: Millis) -> Finder {
+  claim result.late == late and result.rows.is_empty() and result.ended.is_empty()
+
+  Finder { late }
+}
 
 // Returns the gap that ended just before this frame, if one did.
 pub fn Finder.add(edit self, frame: Frame) -> Gap? {

@@ -905,7 +905,11 @@ test "the sample's events are byte for byte what they were before there were vie
 
 test "views that race each other and a deletion are whole, or aren't found" {
   with_server(() => {
-    address = replay_of("K1", long_capture())
+    // This has two pages of steps, but few rows, so that many orders can be tried.
+    address = replay_of(
+      "K1",
+      "link a window=1 timeout=5\n{"0 a send\n".repeat(2)}{"1 a recv 0\n".repeat(199)}",
+    )
     paths = views.map(view => "{address}/links/a/{view}")
     whole = paths.map(path => copy anonymous().get(path).body)
     replies = simulate(only: [], () => tasks.map_index(5, i => {
