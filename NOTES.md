@@ -1,7 +1,7 @@
 # Notes
 
 ## Open questions about the spec
-There are none.
+1. What should a `window` line do when the window holds more frames than the new size? Taking that size at once would break rule 3. For now the size comes down as those frames are released, at both ends (see "Changing a window's size"). Do the real controller and receiver do the same, or should such a capture be refused?
 
 ## What must always hold
 1. Two sequence numbers less than 128 apart are ordered correctly, even across the wrap from 255 to 0.
@@ -13,18 +13,19 @@ There are none.
 7. A frame that can still be on the line is recognized when it arrives, unless its number has been used again.
 8. Every frame offered has exactly one row and one fate, and they agree with the link's steps and totals.
 9. Every late or missing frame is in exactly one gap, and no other frame is in any.
+10. A frame stays queued only while the window has no room for it.
 
 ## Other rules
 - A capture is in the console's own text format (README.md). One in any other has to be converted first.
 - There are no accounts. Anyone who can reach the console can upload, read and delete captures.
 - The retransmitter takes cumulative acknowledgments, has one timer, resends the whole window when that runs out, and never gives up. The receiver holds frames that arrive early.
-- A sequence number means the frame that has it among the last 128 sent. An arrival's may also mean an older one, whose number hasn't been used again, as far back as a window before the frame that the receiver is waiting for. Any other is of an unsent frame, even one just before a link's `first`.
+- A sequence number means the frame that has it among the last 128 sent. An arrival's may also mean an older one, whose number hasn't been used again, as far back as a window before the frame that the receiver is waiting for. That window is the widest that the link has had so far. Any other is of an unsent frame, even one just before a link's `first`.
 - So an acknowledgment of the number before `first` is of an unsent frame, and not a harmless repeat. So is one that's over 128 behind the newest frame, even if it's just behind the last acknowledgment of a wide window.
 - Five things are anomalies: an acknowledgment of an unsent frame, one older than the last, one of a frame that the receiver hasn't passed on, the arrival of an unsent frame, and an arrival beyond the receiver's window. A duplicate frame isn't, and nor is a repeated acknowledgment, even of a frame that hasn't been passed on.
 - An acknowledgment of a sent frame that the receiver hasn't passed on still releases it, since a controller can't tell. No other anomaly changes anything.
 - The receiver's window is the size of the controller's. It waits for a missing frame for good, so nothing later is passed on, and it doesn't take a frame 256 later for that one.
 - A frame that finds the window full is queued, and is sent as soon as there's room.
-- The timer starts when a frame enters an empty window, and restarts at a timeout or a release. A timeout comes before a record with the same time.
+- The timer starts when a frame enters an empty window, and restarts at a timeout or a release, but not at a `window` line. A timeout comes before a record with the same time.
 - A link's timer runs until the last time in the whole capture. Timeouts with no record of that link between them are one step, with their count.
 - The Frame column counts a link's frames from 0 and doesn't wrap. Seq is the number on the wire.
 - A capture's lines end with LF or CR LF. A lone CR doesn't end one, so it can be part of a payload or a comment.
@@ -37,6 +38,13 @@ There are none.
 - In a spreadsheet, a payload that could run as a formula has a `'` before it. So does such a part after a comma or a semicolon, as in `a,'-b`. Any other is as it was written, even a code such as `0042` or `12E3`, which Excel will read as a number.
 - A spreadsheet has all of its rows, though Excel opens only 1,048,576 rows.
 - A download of a spreadsheet fails if its replay is deleted before it ends.
+
+### Changing a window's size
+- A `window` line gives both ends its size at once, if the unacknowledged frames fit in it. Queued frames that then have room are sent, with that line's time and line number.
+- If they don't fit, the size goes down only to their number, and follows it down at each release until it reaches the line's. Meanwhile the window is full, so nothing new is sent, and a timeout resends all of it. A later `window` line takes the earlier one's place.
+- The line's step reads `The size goes from 4 to 8.`, or if the frames don't fit, `The size goes from 4 to 1 as frames are released, and is 3 for now.` The first number is the size at the step before. A line that repeats the size gets a step too.
+- The receiver keeps the frames that it holds, even beyond a smaller window, and passes them on in their turn. Another arrival of one is a duplicate.
+- A step's count and meter use the size at that step. The top of a link's pages and the replay's table give the size that it was declared with.
 
 ### Frames and gaps
 - Both views come from a replay's stored steps, so an older replay has them too, with its arrivals read as they were then.
