@@ -891,14 +891,18 @@ test "the gaps' form, paging and download keep their settings" {
   })
 }
 
-test "the sample's events are byte for byte what they were before there were views" {
-  (name, sum) = each(
-    ("zone-1", "ddeee06911cf5a7e88710cc057211b40c7cc4a3e92e1b4738435af0fef93b7c5"),
-    ("flue", "ac4648fe72728fb682f1b8d5bcabb3c608246447de856ac9baca9d0445242840"),
+test "the sample's spreadsheets are byte for byte what earlier versions gave" {
+  (name, view, sum) = each(
+    ("zone-1", "events", "ddeee06911cf5a7e88710cc057211b40c7cc4a3e92e1b4738435af0fef93b7c5"),
+    ("zone-1", "frames", "71ef61d5de51417827558a2eac596ef55d2c39d361d1f6a58315683aa9635d2f"),
+    ("zone-1", "gaps", "a8588dc77885be9f26bfef65dbdd54368e2002bfa9a582d0fc0dce39afe5711c"),
+    ("flue", "events", "ac4648fe72728fb682f1b8d5bcabb3c608246447de856ac9baca9d0445242840"),
+    ("flue", "frames", "df8cf38aa9fcf87fb668f5ddf725fde5509edcaf6a280f200202ce8c0357e1b4"),
+    ("flue", "gaps", "1aec397a28dbab896a0dd53093f3ac6d89d275f2d33d149454b01e41e9e58e98"),
   )
 
   with_server(() => {
-    sheet = anonymous().get("{link_of(name, kiln_3)}/events.csv").bytes()
+    sheet = anonymous().get("{link_of(name, kiln_3)}/{view}.csv").bytes()
     expect codec.hex(sha256.sha256(sheet)) == sum
   })
 }
