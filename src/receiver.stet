@@ -4,20 +4,28 @@ import ./retransmitter { WindowSize }
 // Frames before `passed` have been passed on, and `held` has those that are waiting their turn.
 pub type Receiver {
   pub readonly window: WindowSize,
+  pub readonly widest: WindowSize,  // that the window has ever been
   pub readonly passed: Size = 0,
   pub readonly held: Set<Size> = Set(),
 }
+  claim @window <= @widest
   // A frame that was passed on is never held again.
-  claim every frame in @held { @passed <= frame < @passed + @window }
+  claim every frame in @held { @passed <= frame < @passed + @widest }
 
-pub fn Receiver.new(window: WindowSize) -> Receiver { Receiver { window } }
+pub fn Receiver.new(window: WindowSize) -> Receiver { Receiver { window, widest: window } }
+
+// Frames that are held beyond a smaller window are kept, since they may never be sent again.
+pub fn Receiver.resize(edit self, window: WindowSize) {
+  @window = window
+  @widest = max(@widest, window)
+}
 
 pub type Arrival = accepted | duplicate | beyond_window
 
 pub fn Receiver.receive(edit self, frame: Size) -> Arrival {
   claim @passed == old @passed
   claim (result is :duplicate) == (frame < @passed or (old @held).has(frame))
-  claim (result is :beyond_window) == (frame >= @passed + @window)
+  claim (result is :beyond_window) == (frame >= @passed + @window and not (old @held).has(frame))
   claim every other: Size {
     @held.has(other) == ((old @held).has(other) or (other == frame and result is :accepted))
   }
@@ -61,4 +69,13 @@ test "a frame is accepted once, and only inside the window" {
   expect receiver.receive(0) == :accepted and receiver.receive(0) == :duplicate
   expect receiver.pass_next() == 0
   expect receiver.receive(0) == :duplicate and receiver.receive(3) == :accepted
+}
+
+test "a smaller window takes no new frame beyond it, but keeps those that it has" {
+  var receiver = Receiver(3)
+  expect receiver.receive(1) == :accepted
+  receiver.resize(1)
+  expect receiver.receive(2) == :beyond_window and receiver.receive(1) == :duplicate
+  expect receiver.receive(0) == :accepted
+  expect receiver.pass_next() == 0 and receiver.pass_next() == 1 and receiver.pass_next() is none
 }

@@ -12,13 +12,15 @@ pub const max_millis = 999_999_999_999_999
 pub type Millis = Int where 0 <= it <= max_millis
 pub type Timeout = Int where 1 <= it <= max_millis
 
-// `first` is the sequence number of frame 0.
+// `window` is the size that a link starts with, and `first` is the sequence number of frame 0.
 pub data Config { window: WindowSize, timeout: Timeout, first: u8 }
 
 // Frames before `released` are acknowledged, those from there to `sent` are in the window, and
 // those from there to `offered` are waiting for room in it.
 pub type Retransmitter {
   pub readonly config: Config,
+  pub readonly size: WindowSize,
+  pub readonly wanted_size: WindowSize,  // the last that was asked for
   pub readonly offered: Size = 0,
   pub readonly sent: Size = 0,
   pub readonly released: Size = 0,
@@ -27,22 +29,32 @@ pub type Retransmitter {
   // No frame is released before it's sent.
   claim @released <= @sent <= @offered
   // The window never holds more frames than its size.
-  claim @sent - @released <= @config.window
+  claim @sent - @released <= @size
+  // It's wider than was asked for only while it's full.
+  claim @size == @wanted_size or @wanted_size < @size == @sent - @released
 
-pub fn Retransmitter.new(config: Config) -> Retransmitter { Retransmitter { config } }
+pub fn Retransmitter.new(config: Config) -> Retransmitter {
+  Retransmitter { config, size: config.window, wanted_size: config.window }
+}
+
+// A frame can't be unsent, so a window that holds more than `size` closes in as they're released.
+pub fn Retransmitter.resize(edit self, size: WindowSize) {
+  @wanted_size = size
+  @size = max(size, @sent - @released)
+}
 
 pub fn Retransmitter.offer(edit self) { @offered += 1 }
 
 // Sends the oldest waiting frame and returns it, if there's room in the window.
 pub fn Retransmitter.send_next(edit self, now: Millis) -> Size? {
-  claim (result is none) == (old @sent == @offered or old @sent - @released == @config.window)
+  claim (result is none) == (old @sent == @offered or old @sent - @released == @size)
   claim if result is some(frame) {
     frame == old @sent and @sent == frame + 1
   } else {
     self == old self
   }
 
-  if @sent == @offered or @sent - @released == @config.window { return none }
+  if @sent == @offered or @sent - @released == @size { return none }
   if @sent == @released { @timer_started = now }
   @sent += 1
   @sent - 1
@@ -111,6 +123,7 @@ pub fn Retransmitter.acknowledge(edit self, number: u8, now: Millis) -> Ack {
   if frame + 1 < @released { return :stale(frame) }
   if frame + 1 == @released { return :repeated(frame) }
   @released = frame + 1
+  @size = max(@wanted_size, @sent - @released)
   @timer_started = now
   :released(frame)
 }

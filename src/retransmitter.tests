@@ -50,3 +50,30 @@ test "the timer runs from the oldest frame, and only progress restarts it" {
   expect sender.acknowledge(1, 480) == :released(1)
   expect sender.run_timer(max_millis) is none
 }
+
+test "a wider window has room at once, and leaves the timer running" {
+  var sender = offered(4, window: 1)
+  sender.resize(3)
+  expect sender.send_next(60) == 1 and sender.send_next(60) == 2 and sender.send_next(60) is none
+  expect sender.run_timer(100) == Timeouts { count: 1, first_at: 100, last_at: 100 }
+}
+
+test "a window that holds more than its new size closes in, and sends nothing until it has room" {
+  var sender = offered(9, window: 5)
+  sender.resize(2)
+  expect sender.size == 5 and sender.send_next(1) is none
+  for (frame, size) in [(0, 4), (2, 2)] {
+    expect sender.acknowledge(u8(frame), 2) == :released(frame)
+    expect sender.size == size and sender.send_next(2) is none
+  }
+
+  expect sender.acknowledge(4, 3) == :released(4) and sender.size == 2
+  expect sender.send_next(3) == 5 and sender.send_next(3) == 6 and sender.send_next(3) is none
+}
+
+test "a new size takes the place of one that the window hasn't reached" {
+  var sender = offered(4, window: 4)
+  sender.resize(1)
+  sender.resize(3)
+  expect sender.acknowledge(3, 1) == :released(3) and sender.size == 3
+}
