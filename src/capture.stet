@@ -10,9 +10,10 @@ const name_characters = ascii_set_where(c => c.is_letter() or c.is_digit() or c 
 const blank = ascii_set(" \t")
 
 pub type Traffic =
-  | send(Text)  // The controller has a frame to send, with this payload.
-  | recv(u8)    // The frame with this sequence number reached the supervisor.
-  | ack(u8)     // An acknowledgment of this sequence number reached the controller.
+  | send(Text)          // The controller has a frame to send, with this payload.
+  | recv(u8)            // The frame with this sequence number reached the supervisor.
+  | ack(u8)             // An acknowledgment of this sequence number reached the controller.
+  | window(WindowSize)  // Both ends were given this window size.
 
 pub data Record { line: Size, at: Millis, traffic: Traffic }
 
@@ -59,6 +60,11 @@ fn sequence_number(line: Size, digits: Str) -> u8 {
   )
 }
 
+fn window_size(line: Size, digits: Str) -> WindowSize {
+  number_between(digits, 1, max_window)
+    else fail bad_line(line, "the window must be from 1 to {max_window} frames")
+}
+
 fn Capture.declare(edit self, line: Size, declaration: Str) {
   (name, settings) = next_word(declaration)
   if not (1 <= name.size <= max_name_bytes and name.bytes.all(c => name_characters.has(c))) {
@@ -77,10 +83,7 @@ fn parse_config(line: Size, settings: Str) -> Config {
   var window: WindowSize? = none, timeout: Timeout? = none, first: u8? = none
   for setting in settings.words() {
     match setting.cut('=') {
-      ("window", some(value)) if window is none => {
-        window = number_between(value, 1, max_window)
-          else fail bad_line(line, "the window must be from 1 to {max_window} frames")
-      }
+      ("window", some(value)) if window is none => window = window_size(line, value)
       ("timeout", some(value)) if timeout is none => {
         timeout = number_between(value, 1, max_millis)
           else fail bad_line(line, "the timeout must be from 1 to {max_millis} ms")
@@ -118,6 +121,7 @@ fn parse_traffic(line: Size, text: Str) -> Traffic {
     "send" => fail bad_line(line, "a payload may have {max_payload_bytes} bytes at most")
     "recv" => :recv(sequence_number(line, argument))
     "ack" => :ack(sequence_number(line, argument))
-    else => fail bad_line(line, "the link's name must be followed by send, recv or ack")
+    "window" => :window(window_size(line, argument))
+    else => fail bad_line(line, "the link's name must be followed by send, recv, ack or window")
   }
 }

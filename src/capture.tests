@@ -90,7 +90,7 @@ test "any other line is read or refused" (line: List<u8>) {
 }
 
 type Which = Int where 0 <= it <= 2
-type Written = send(number: u8) | recv(u8) | ack(u8) | comment | pause(u32)
+type Written = send(number: u8) | recv(u8) | ack(u8) | window(WindowSize) | comment | pause(u32)
 
 test "a capture reads back as it was written" (
   configs: [Config; 3],
@@ -112,6 +112,7 @@ test "a capture reads back as it was written" (
       :send(number) => ("send #{number} ack", :send("#{number} ack"))
       :recv(number) => ("recv {number}", :recv(number))
       :ack(number) => ("ack {number}", :ack(number))
+      :window(size) => ("window {size}", :window(size))
       :comment => {
         text.add("# 0 link ack 0\n\n")
         line += 2

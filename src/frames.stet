@@ -160,6 +160,7 @@ fn follow(edit journeys: Deque<Journey>, first: Size, before: Progress, step: St
       journeys[frame - first].released = mark
     }
     :queued(_, _) | :repeated_ack(_) | :ack_stale(_) | :ack_unsent(_) | :recv_unsent(_) => {}
+    :resized(_, _) => {}
   }
 }
 

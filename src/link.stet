@@ -2,10 +2,10 @@
 import ./capture { LinkTraffic, Record }
 import ./receiver { Receiver }
 import ./replay_rules {
-  Duty, History, duty_after, every_record_is_answered, has_answer, history, is_faithful,
+  Duty, History, duty_after, every_record_is_answered, has_answer, history, is_faithful, size_of,
 }
-import ./retransmitter { Millis, Retransmitter }
-import ./steps { Event, Progress, Step, may_follow, passed_frames, progress_before }
+import ./retransmitter { Millis, Retransmitter, WindowSize }
+import ./steps { Event, Progress, SizeByte, Step, may_follow, passed_frames, progress_before }
 
 // `ends_at` is the end of the whole capture, so a link that falls silent goes on timing out.
 pub fn replay(traffic: LinkTraffic, ends_at: Millis) -> List<Step> {
@@ -20,7 +20,7 @@ pub fn replay(traffic: LinkTraffic, ends_at: Millis) -> List<Step> {
 
   // The window never holds more frames than its size.
   claim every each in result {
-    0 <= each.after.sent - each.after.released <= traffic.config.window
+    0 <= each.after.sent - each.after.released <= each.window_size(traffic.config)
   }
 
   // No frame is passed on twice, out of order, or after a gap.
@@ -43,6 +43,7 @@ pub fn replay(traffic: LinkTraffic, ends_at: Millis) -> List<Step> {
       :send(payload) => link.offer(record, payload)
       :recv(number) => link.receive(record, number)
       :ack(number) => link.acknowledge(record, number)
+      :window(size) => link.resize(record, size)
     }
   }
 
@@ -64,15 +65,15 @@ type Link {
   claim progress_before(@steps, @steps.size) == progress(@sender, @receiver)
   claim every i in 0..@steps.size { may_follow(progress_before(@steps, i), @steps[i]) }
   claim every each in @steps {
-    0 <= each.after.sent - each.after.released <= @sender.config.window
+    0 <= each.after.sent - each.after.released <= each.window_size(@sender.config)
   }
   claim passed_frames(@steps) == range_list(0, @receiver.passed)
-  claim @sender.config == @traffic.config and @receiver.window == @traffic.config.window
+  claim @sender.config == @traffic.config and @receiver.window == @sender.size
   claim is_faithful(@traffic, @ends_at, @steps)
   claim agrees(history(@traffic, @ends_at, @steps), @sender, @receiver, @payloads)
   // Between records, nothing is left to pass on or to send.
   claim not @receiver.held.has(@receiver.passed)
-  claim @sender.sent == @sender.offered or @sender.sent - @sender.released == @sender.config.window
+  claim @sender.sent == @sender.offered or @sender.sent - @sender.released == @sender.size
   claim every method { @sender.config == old @sender.config }
   claim every method {
     identical(@traffic, old @traffic) and @ends_at == old @ends_at
@@ -81,6 +82,9 @@ type Link {
 // Whether the two ends are in the state that the steps describe.
 spec fn agrees(past: History, sender: Retransmitter, receiver: Receiver, payloads: [Text]) -> Bool {
   past.progress == progress(sender, receiver)
+    and size_of(past) == sender.size
+    and past.asked_size == sender.wanted_size
+    and past.widest_size == receiver.widest
     and past.timer_started == sender.timer_started
     and past.payloads == payloads
     and (every frame in receiver.held { past.came_early.has(frame) })
@@ -106,8 +110,18 @@ fn progress(sender: Retransmitter, receiver: Receiver) -> Progress {
   }
 }
 
+fn changed_size(sender: Retransmitter) -> SizeByte? {
+  if sender.size == sender.config.window { none } else { u8(sender.size) }
+}
+
 fn step(cause: Record, take event: Event, sender: Retransmitter, receiver: Receiver) -> Step {
-  Step { at: cause.at, line: cause.line, event, after: progress(sender, receiver) }
+  Step {
+    at: cause.at,
+    line: cause.line,
+    event,
+    after: progress(sender, receiver),
+    changed_size: changed_size(sender),
+  }
 }
 
 fn Link.run_timer(edit self, now: Millis) {
@@ -116,8 +130,13 @@ fn Link.run_timer(edit self, now: Millis) {
   claim @duty() is :act_on(_) | :stop
 
   run = @sender.run_timer(now) else return
-  after = progress(@sender, @receiver)
-  @steps.push(Step { at: run.first_at, line: none, event: :timed_out(run), after })
+  @steps.push(Step {
+    at: run.first_at,
+    line: none,
+    event: :timed_out(run),
+    after: progress(@sender, @receiver),
+    changed_size: changed_size(@sender),
+  })
 }
 
 fn Link.offer(edit self, record: Record, payload: Str) {
@@ -137,10 +156,11 @@ fn Link.offer(edit self, record: Record, payload: Str) {
 }
 
 // Returns the sent frame that an arrival is of. What's still on the line may be a window behind the
-// receiver, which can be more than half the sequence space behind the controller.
+// receiver, which can be more than half the sequence space behind the controller. It may have been
+// sent before the window was made smaller, so this looks back by the widest.
 fn arriving_frame(number: u8, sender: Retransmitter, receiver: Receiver) -> Size? {
   frame = try sender.last_sent_with(number)
-  if frame >= receiver.passed - receiver.window { frame } else { sender.frame_numbered(number) }
+  if frame >= receiver.passed - receiver.widest { frame } else { sender.frame_numbered(number) }
 }
 
 fn Link.receive(edit self, record: Record, number: u8) {
@@ -187,6 +207,24 @@ fn Link.acknowledge(edit self, record: Record, number: u8) {
     :unsent => :ack_unsent(number)
   }
 
+  @receiver.resize(@sender.size)  // A release may let the window close in.
+  @steps.push(step(record, event, @sender, @receiver))
+  while @sender.send_next(record.at) is some(frame) {
+    invariant is_faithful(@traffic, @ends_at, @steps)
+    invariant agrees(history(@traffic, @ends_at, @steps), @sender, @receiver, @payloads)
+    invariant follows(history(@traffic, @ends_at, @steps), record, (old self).past())
+
+    @steps.push(step(record, :sent(frame, @payloads[frame]), @sender, @receiver))
+  }
+}
+
+fn Link.resize(edit self, record: Record, size: WindowSize) {
+  proved require @duty() == :act_on(record) and record.traffic is :window(asked) and asked == size
+  claim @past().records_done == (old self).past().records_done + 1
+
+  event: Event = :resized(@sender.size, size)
+  @sender.resize(size)
+  @receiver.resize(@sender.size)
   @steps.push(step(record, event, @sender, @receiver))
   while @sender.send_next(record.at) is some(frame) {
     invariant is_faithful(@traffic, @ends_at, @steps)

@@ -929,3 +929,97 @@ test "views that race each other and a deletion are whole, or aren't found" {
     for path in paths { expect anonymous().get(path).status() == 404 }
   })
 }
+
+// Returns the rows of a link's events, without their details.
+fn event_rows(link: Str) -> List<Text> {
+  sheet_rows(link)[1..].map(row => row.cut_last('|').0.replace("|", ","))
+}
+
+fn detail_of(link: Str, step: Int) -> Text { sheet_rows(link)[step].cut_last('|').1 else "" }
+
+const widened = "link a window=1 timeout=100 first=255 / 0 a send p / 10 a send q / 20 a send r / 25 a send s / 30 a window 3 / 40 a recv 255 / 50 a recv 0 / 60 a recv 1 / 110 a ack 1 / 120 a recv 2 / 130 a ack 2"
+
+test "a wider window lets queued frames out at once, and doesn't restart the timer" {
+  with_server(() => {
+    link = link_of("a", widened)
+    rows = event_rows(link)
+    expect rows.size == 15
+    expect [5, 6, 7, 11, 13].map(step => copy rows[step - 1]) == [
+      "5,30,6,window size,,,,255,1,3,0,0,no",
+      "6,30,6,sent,0,1,q,255 to 0,2,2,0,0,no",
+      "7,30,6,sent,1,2,r,255 to 1,3,1,0,0,no",
+      "11,100,,timeout,,,,255 to 1,3,1,1,3,no",
+      "13,110,10,sent,2,3,s,2,1,0,0,0,no",
+    ]
+    expect detail_of(link, 5) == "The size goes from 1 to 3."
+    expect frame_rows(link)[1] == "1,0,q,10,30,50,50,110,40,1,passed on"
+    expect linked_steps(link, "frames", 1)[1] == "1:6 sent"
+  })
+}
+
+test "a smaller window keeps a frame queued, which makes a gap" {
+  with_server(() => {
+    link = link_of(
+      "b",
+      "link b window=4 timeout=100 / 0 b send p / 10 b recv 0 / 20 b ack 0 / 30 b window 1 / 40 b send q / 50 b send r / 60 b recv 1 / 90 b ack 1 / 95 b recv 2 / 99 b ack 2",
+    )
+    rows = event_rows(link)
+    expect rows.size == 11
+    expect [4, 6, 9].map(step => copy rows[step - 1]) == [
+      "4,30,5,window size,,,,empty,0,0,0,0,no",
+      "6,50,7,queued,2,2,r,1,1,1,0,0,no",
+      "9,90,9,sent,2,2,r,2,1,0,0,0,no",
+    ]
+    expect gap_rows(link, "late=40") == ["late,2,2,1,50,95,45,window full"]
+  })
+}
+
+test "the receiver's window gets the new size too" {
+  with_server(() => {
+    link = link_of(
+      "c",
+      "link c window=1 timeout=500 / 0 c send p / 10 c ack 0 / 20 c send q / 30 c recv 1 / 40 c window 2 / 50 c recv 1",
+    )
+    rows = event_rows(link)
+    expect rows[3].starts_with("4,30,5,arrival beyond window,")
+      and rows[5].starts_with("6,50,7,held,")
+    expect frame_rows(link)[1] == "1,1,q,20,20,30,,,,0,held"
+  })
+}
+
+const two_links = "link d window=2 timeout=100 / link e window=5 timeout=100 / 0 d send p / 200 d window 2 / 0 e send x / 450 d window 6"
+
+test "a window line gets a step even if it changes nothing, and its time counts for every link" {
+  with_server(() => {
+    link = link_of("d", two_links)
+    expect event_rows(link) == [
+      "1,0,3,sent,0,0,p,0,1,0,0,0,no",
+      "2,100,,timeout,,,,0,1,0,2,2,no",
+      "3,200,4,window size,,,,0,1,0,0,0,no",
+      "4,300,,timeout,,,,0,1,0,2,2,no",
+      "5,450,6,window size,,,,0,1,0,0,0,no",
+    ]
+    expect detail_of(link, 3) == "The size goes from 2 to 2."
+    expect event_rows(link_of("e", two_links))
+      == ["1,0,5,sent,0,0,x,0,1,0,0,0,no", "2,100,,timeout,,,,0,1,0,4,4,no"]
+  })
+}
+
+test "a bad window line is named, and nothing is saved" {
+  with_server(() => {
+    for (line, why) in [
+      ("20 a window", "the window must be from 1 to 127 frames"),
+      ("20 a window 0", "the window must be from 1 to 127 frames"),
+      ("20 a window 128", "the window must be from 1 to 127 frames"),
+      ("20 a window 4 5", "the window must be from 1 to 127 frames"),
+      ("20 a window=4", "the link's name must be followed by send, recv, ack or window"),
+      ("5 a window 4", "its time is earlier than that of line 2"),
+      ("20 z window 4", "its link isn't declared above it"),
+    ] {
+      refused = upload("K1", "link a window=2 timeout=100\n10 a send p\n{line}")
+      expect refused.status() == 400 and refused.contains("Line 3: {why}.")
+    }
+
+    expect listed_count() == 0
+  })
+}

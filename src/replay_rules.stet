@@ -11,9 +11,16 @@ pub spec data History {
   progress: Progress = Progress {},
   payloads: List<Text> = [],   // by frame
   came_early: List<Int> = [],  // every frame that the receiver has held
+  asked_size: Int,             // by the link's declaration or its last `window` record
+  widest_size: Int,            // of all that were asked for
   timer_started: Int = 0,
   at: Int = 0,         // of the last step
   line: Size? = none,  // of the last step
+}
+
+// The window has the size that was asked for, unless it still holds more frames than that.
+pub spec fn size_of(past: History) -> Int {
+  max(past.asked_size, past.progress.sent - past.progress.released)
 }
 
 // What a replay has to do next.
@@ -24,7 +31,7 @@ pub spec type Duty = pass_on | send | time_out(until: Int) | act_on(Record) | st
 pub spec fn next_duty(traffic: LinkTraffic, ends_at: Int, past: History) -> Duty {
   Progress { offered, sent, released, passed } = past.progress
   if past.came_early.has(passed) { return :pass_on }
-  if sent < offered and sent - released < traffic.config.window { return :send }
+  if sent < offered and sent - released < past.asked_size { return :send }
 
   record = traffic.records.get(past.records_done)
   until = if record is some(next) { Int(next.at) } else { ends_at }
@@ -52,9 +59,10 @@ pub spec fn fulfills(step: Step, duty: Duty, config: Config, past: History) -> B
       and run.last_at == past.timer_started + run.count * config.timeout
       and run.last_at <= until < run.last_at + config.timeout
     :act_on(record) => step.at == record.at and step.line == record.line and match record.traffic {
-      :send(payload) => answers_send(step, payload, config, past.progress)
+      :send(payload) => answers_send(step, payload, past)
       :recv(number) => answers_recv(step, number, config, past)
       :ack(number) => answers_ack(step, number, config, past.progress)
+      :window(size) => step.event is :resized(from, to) and from == size_of(past) and to == size
     }
     :stop => false
   }
@@ -66,8 +74,9 @@ pub spec fn passes_next_on(step: Step, past: History) -> Bool {
     and past.payloads.get(frame) == some(payload)
 }
 
-pub spec fn answers_send(step: Step, payload: Text, config: Config, before: Progress) -> Bool {
-  if before.sent - before.released < config.window {
+pub spec fn answers_send(step: Step, payload: Text, past: History) -> Bool {
+  before = past.progress
+  if before.sent - before.released < past.asked_size {
     step.event == :sent(before.offered, payload)
   } else {
     step.event == :queued(before.offered, payload)
@@ -84,7 +93,7 @@ pub spec fn frame_named(number: u8, config: Config, oldest: Int) -> Int {
 
 pub spec fn answers_recv(step: Step, number: u8, config: Config, past: History) -> Bool {
   Progress { sent, passed, .. } = past.progress
-  oldest = max(min(sent - 128, passed - config.window), sent - 256)
+  oldest = max(min(sent - 128, passed - past.widest_size), sent - 256)
   frame = frame_named(number, config, oldest)
   if not (0 <= frame < sent) { return step.event == :recv_unsent(number) }
   if frame < passed or past.came_early.has(frame) {
@@ -92,7 +101,7 @@ pub spec fn answers_recv(step: Step, number: u8, config: Config, past: History) 
   }
 
   if frame == passed { return passes_next_on(step, past) }
-  if frame < passed + config.window { return step.event is :held(named) and named == frame }
+  if frame < passed + size_of(past) { return step.event is :held(named) and named == frame }
   step.event is :recv_beyond_window(named) and named == frame
 }
 
@@ -106,12 +115,17 @@ pub spec fn answers_ack(step: Step, number: u8, config: Config, before: Progress
 }
 
 pub spec fn history(traffic: LinkTraffic, ends_at: Int, steps: [Step]) -> History {
-  step = steps.last() else return History {}
+  declared = traffic.config.window
+  step = steps.last() else return History { asked_size: declared, widest_size: declared }
   past = history(traffic, ends_at, steps[..steps.size - 1])
   var now = History { ..past, progress: step.after, at: step.at, line: step.line }
   if next_duty(traffic, ends_at, past) is :act_on(record) {
     now.records_done += 1
     if record.traffic is :send(payload) { now.payloads = past.payloads + [payload] }
+    if record.traffic is :window(size) {
+      now.asked_size = size
+      now.widest_size = max(past.widest_size, size)
+    }
   }
 
   match step.event {
@@ -125,13 +139,14 @@ pub spec fn history(traffic: LinkTraffic, ends_at: Int, steps: [Step]) -> Histor
   now
 }
 
-// Whether each step does what was due after those before it.
+// Whether each step does what was due after those before it, and gives the window's size.
 pub spec fn is_faithful(traffic: LinkTraffic, ends_at: Int, steps: [Step]) -> Bool {
   step = steps.last() else return true
   earlier = steps[..steps.size - 1]
   past = history(traffic, ends_at, earlier)
   is_faithful(traffic, ends_at, earlier)
     and fulfills(step, next_duty(traffic, ends_at, past), traffic.config, past)
+    and step.window_size(traffic.config) == size_of(history(traffic, ends_at, steps))
 }
 
 pub spec fn duty_after(traffic: LinkTraffic, ends_at: Int, steps: [Step]) -> Duty {
@@ -142,16 +157,15 @@ pub spec fn duty_after(traffic: LinkTraffic, ends_at: Int, steps: [Step]) -> Dut
 
 // Whether some step is at the record's line and time, and reads its sequence number rightly.
 pub spec fn has_answer(record: Record, config: Config, steps: [Step]) -> Bool {
-  any i in 0..steps.size {
-    is_answer(record, config, progress_before(steps, i), steps[i])
-  }
+  any i in 0..steps.size { is_answer(record, config, steps[..i], steps[i]) }
 }
 
-pub spec fn is_answer(record: Record, config: Config, before: Progress, step: Step) -> Bool {
+pub spec fn is_answer(record: Record, config: Config, earlier: [Step], step: Step) -> Bool {
   step.line == record.line and step.at == record.at and match record.traffic {
     :send(_) => true
-    :recv(number) => reads_arrival(number, config, before, step)
-    :ack(number) => reads_ack(number, config.first, before, step)
+    :recv(number) => reads_arrival(number, config, earlier, step)
+    :ack(number) => reads_ack(number, config.first, progress_before(earlier, earlier.size), step)
+    :window(size) => step.event is :resized(_, to) and to == size
   }
 }
 
@@ -160,16 +174,30 @@ pub spec fn is_numbered(frame: Int, first: u8, number: u8) -> Bool {
   (first + frame) % 256 == number
 }
 
-// A line keeps its frames in order, so what's on it is at most a window behind the receiver.
-// Until its number is used again, such a frame is never mistaken for another. It's passed on if
-// it's the one that's awaited, and is an anomaly just if it's beyond the receiver's window.
-pub spec fn reads_arrival(number: u8, config: Config, before: Progress, step: Step) -> Bool {
+// Returns the largest size that the window has had.
+pub spec fn widest_in(steps: [Step], config: Config) -> Int {
+  step = steps.last() else return config.window
+  max(widest_in(steps[..steps.size - 1], config), step.window_size(config))
+}
+
+pub spec fn was_held(frame: Int, steps: [Step]) -> Bool {
+  steps.any(step => step.event is :held(named) and named == frame)
+}
+
+// A line keeps its frames in order, so what's on it is behind the receiver by no more than the
+// window has ever held. Until its number is used again, such a frame is never mistaken for another.
+// It's passed on if it's the one that's awaited, and is an anomaly just if it's beyond the
+// receiver's window and wasn't taken while that was wider.
+pub spec fn reads_arrival(number: u8, config: Config, earlier: [Step], step: Step) -> Bool {
+  before = progress_before(earlier, earlier.size)
   every frame in max(before.sent - 256, 0)..before.sent {
-    if frame >= before.passed - config.window and is_numbered(frame, config.first, number) {
+    if frame >= before.passed - widest_in(earlier, config)
+        and is_numbered(frame, config.first, number) {
       step.event.frame() is some(named)
         and named == frame
         and (step.event is :passed_on(_, _)) == (frame == before.passed)
-        and step.event.is_anomaly() == (frame >= before.passed + config.window)
+        and step.event.is_anomaly()
+          == (frame >= before.passed + step.window_size(config) and not was_held(frame, earlier))
     }
   }
 }
@@ -190,16 +218,20 @@ pub spec fn reads_ack(number: u8, first: u8, before: Progress, step: Step) -> Bo
   releases and is_reported == names_no_sent_frame
 }
 
-proof fn arrival_is_read(number: u8, config: Config, past: History, step: Step) {
+proof fn arrival_is_read(number: u8, config: Config, past: History, earlier: [Step], step: Step) {
   require answers_recv(step, number, config, past)
+  require past.progress == progress_before(earlier, earlier.size)
+  require past.widest_size == widest_in(earlier, config)
+    and step.window_size(config) == size_of(past)
+  require size_of(past) >= 1
   require not past.came_early.has(past.progress.passed)
-  require every frame in past.came_early { frame < past.progress.passed + config.window }
-  claim reads_arrival(number, config, past.progress, step)
+  require every frame: Int { past.came_early.has(frame) == was_held(frame, earlier) }
+  claim reads_arrival(number, config, earlier, step)
 }
 
 proof fn ack_is_read(number: u8, config: Config, before: Progress, step: Step) {
   require answers_ack(step, number, config, before) and may_follow(before, step)
-  require step.after.offered == before.offered and before.sent - before.released <= config.window
+  require step.after.offered == before.offered and before.sent - before.released <= 127
   claim reads_ack(number, config.first, before, step)
 
   // This is the sent frame that has the number, if any does.
@@ -211,12 +243,14 @@ pub proof fn every_record_is_answered(traffic: LinkTraffic, ends_at: Int, steps:
   require is_faithful(traffic, ends_at, steps)
   require every i in 0..steps.size { may_follow(progress_before(steps, i), steps[i]) }
   require every each in steps {
-    0 <= each.after.sent - each.after.released <= traffic.config.window
+    0 <= each.after.sent - each.after.released <= each.window_size(traffic.config)
   }
 
   claim history(traffic, ends_at, steps).progress == progress_before(steps, steps.size)
-  claim every frame in history(traffic, ends_at, steps).came_early {
-    frame < progress_before(steps, steps.size).passed + traffic.config.window
+  claim history(traffic, ends_at, steps).widest_size == widest_in(steps, traffic.config)
+  claim 1 <= history(traffic, ends_at, steps).asked_size <= widest_in(steps, traffic.config)
+  claim every frame: Int {
+    history(traffic, ends_at, steps).came_early.has(frame) == was_held(frame, steps)
   }
 
   claim 0 <= history(traffic, ends_at, steps).records_done <= traffic.records.size
@@ -231,8 +265,8 @@ pub proof fn every_record_is_answered(traffic: LinkTraffic, ends_at: Int, steps:
   past = history(traffic, ends_at, earlier)
   :act_on(record) = next_duty(traffic, ends_at, past) else return
   match record.traffic {
-    :send(_) => {}
-    :recv(number) => arrival_is_read(number, traffic.config, past, step)
+    :send(_) | :window(_) => {}
+    :recv(number) => arrival_is_read(number, traffic.config, past, earlier, step)
     :ack(number) => ack_is_read(number, traffic.config, past.progress, step)
   }
 }

@@ -1,5 +1,5 @@
 // What a replay finds on a link, one step at a time.
-import ./retransmitter { Millis, Timeouts }
+import ./retransmitter { Config, Millis, Timeouts, WindowSize, max_window }
 
 // A frame is given by its count from 0, which doesn't wrap. One that was never sent has only a
 // sequence number.
@@ -17,12 +17,13 @@ pub type Event =
   | ack_undelivered(frame: Size)
   | recv_unsent(number: u8)
   | recv_beyond_window(frame: Size)
+  | resized(from: WindowSize, to: WindowSize)  // `to` is the size that was asked for.
 
 pub fn Event.is_anomaly(self) -> Bool {
   match self {
     :queued(_, _) | :sent(_, _) | :timed_out(_) | :held(_) | :duplicate(_) | :passed_on(_, _) =>
       false
-    :acknowledged(_) | :repeated_ack(_) => false
+    :acknowledged(_) | :repeated_ack(_) | :resized(_, _) => false
     :ack_unsent(_) | :ack_stale(_) | :ack_undelivered(_) => true
     :recv_unsent(_) | :recv_beyond_window(_) => true
   }
@@ -34,7 +35,7 @@ pub fn Event.frame(self) -> Size? {
     :held(frame) | :duplicate(frame) | :recv_beyond_window(frame) => frame
     :acknowledged(frame) | :repeated_ack(frame) | :ack_stale(frame) | :ack_undelivered(frame) =>
       frame
-    :timed_out(_) | :ack_unsent(_) | :recv_unsent(_) => none
+    :timed_out(_) | :ack_unsent(_) | :recv_unsent(_) | :resized(_, _) => none
   }
 }
 
@@ -48,8 +49,22 @@ pub data Progress { offered: Size = 0, sent: Size = 0, released: Size = 0, passe
 pub fn Progress.in_window(self) -> Int { @sent - @released }
 pub fn Progress.waiting(self) -> Int { @offered - @sent }
 
+// A link can have millions of steps, so each keeps its window's size in a byte.
+pub type SizeByte = u8 where 1 <= it <= max_window
+
 // `line` is the capture's line that led to the step, which a timeout doesn't have.
-pub data Step { at: Millis, line: Size?, event: Event, after: Progress }
+// `changed_size` is the window's size after the step, or none if that's the declared one.
+pub data Step {
+  at: Millis,
+  line: Size?,
+  event: Event,
+  after: Progress,
+  changed_size: SizeByte? = none,
+}
+
+pub fn Step.window_size(self, config: Config) -> WindowSize {
+  if @changed_size is some(size) { size } else { config.window }
+}
 
 pub fn Step.timeouts(self) -> Int {
   if @event is :timed_out(run) { run.count } else { 0 }

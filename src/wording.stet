@@ -18,6 +18,7 @@ pub fn name(event: Event) -> Str {
     :ack_undelivered(_) => "ack of undelivered frame"
     :recv_unsent(_) => "arrival of unsent frame"
     :recv_beyond_window(_) => "arrival beyond window"
+    :resized(_, _) => "window size"
   }
 }
 
@@ -52,6 +53,8 @@ pub fn detail(step: Step, config: Config) -> Text {
     :recv_unsent(_) => "That frame hasn't been sent. It was dropped."
     :recv_beyond_window(_) =>
       "The receiver is still waiting for {awaited(step, config)}. It was dropped."
+    :resized(from, to) if to == step.window_size(config) => "The size goes from {from} to {to}."
+    :resized(from, to) => "The size goes from {from} to {to} as frames are released, and is {step.window_size(config)} for now."
   }
 }
 
