@@ -66,6 +66,7 @@ fn View.row(self, index: Int) -> Html {
   config = @link.config
   number = step_number(@page, index)
   used = step.after.in_window()
+  size = step.window_size(config)
   class = if step.event.is_anomaly() {
     "anomaly"
   } else if step.event is :timed_out(_) {
@@ -87,7 +88,7 @@ fn View.row(self, index: Int) -> Html {
 
   """
     <tr id="step-{number}" class="{class}">{cells}
-    <td><meter max="{config.window}" value="{used}"></meter> {used} of {config.window}</td>
+    <td><meter max="{size}" value="{used}"></meter> {used} of {size}</td>
     <td>{step.after.waiting()}</td><td>{payload}{wording.detail(step, config)}</td></tr>
     """
 }

@@ -59,7 +59,7 @@ test "a timeout's row is marked, and each row's meter shows how full the window 
 }
 
 type Nearby = Int where 0 <= it <= 9
-type Happening = send | recv(Nearby) | ack(Nearby) | pause(u16)
+type Happening = send | recv(Nearby) | ack(Nearby) | resize(Nearby) | pause(u16)
 
 test "any traffic can be shown, with a row and a column for each step" (
   happenings: List<Happening>,
@@ -71,6 +71,7 @@ test "any traffic can be shown, with a row and a column for each step" (
       :send => capture.add("{now} a send \"x\", <y>\n")
       :recv(n) => capture.add("{now} a recv {(253 + n) % 256}\n")
       :ack(n) => capture.add("{now} a ack {(253 + n) % 256}\n")
+      :resize(n) => capture.add("{now} a window {n + 1}\n")
       :pause(ms) => now += ms
     }
   }
@@ -80,6 +81,10 @@ test "any traffic can be shown, with a row and a column for each step" (
   expect html.count(`<tr id="step-`) == view.steps.size
   expect html.count(`<a href="#step-`) == view.steps.size
   expect not html.contains("<y>") and not html.contains("='-")
+  for meter in html.split_text(`<meter max="`).list()[1..] {
+    [size, _, used, ..] = meter.split('"').list() else panic("it has a value")
+    expect (used.to_int() else panic("it's a number")) <= (size.to_int() else panic("so is this"))
+  }
 
   var sheet = event_sheet.with_header()
   event_sheet.add_page(edit sheet, 1, view.steps, view.link.config)

@@ -1023,3 +1023,63 @@ test "a bad window line is named, and nothing is saved" {
     expect listed_count() == 0
   })
 }
+
+// Returns the count of each step on a link's page, after checking that its meter agrees.
+fn shown_counts(address: Str) -> List<Text> {
+  between(anonymous().get(address).body, "<meter ", "</td>").map(cell => {
+    count = cell.cut_text("</meter> ").1 else panic("it has a count")
+    [used, _, size] = count.words().list() else panic("it has three words")
+    expect cell.starts_with("max=\"{size}\" value=\"{used}\">")
+    copy count
+  })
+}
+
+test "a step's count has the size at that step, and the summaries have the declared one" {
+  with_server(() => {
+    link = link_of("a", widened)
+    expect shown_counts(link)[3..7] == ["1 of 1", "1 of 3", "2 of 3", "3 of 3"]
+    expect shown_steps(link)[4] == "5|30|6|window size|||255|1 of 3|3|The size goes from 1 to 3."
+    expect anonymous().get(link).contains("Window size 1, timeout 100 ms.")
+    expect table_rows(link.trim_suffix("/links/a"))[1].starts_with("a|1|")
+
+    expect shown_counts(link_of("d", two_links))[3..] == ["1 of 2", "1 of 6"]
+    expect shown_counts(link_of("e", two_links)) == ["1 of 5", "1 of 5"]
+    expect shown_counts(link_of("zone-1", kiln_3))[0] == "1 of 4"
+  })
+}
+
+test "a new size carries on to later pages, and outlasts a restart" {
+  with_server(() => {
+    link = link_of("f", "link f window=2 timeout=100 / 0 f window 127{" / 0 f send".repeat(250)}")
+    rows = event_rows(link)
+    expect rows.size == 251 and rows.count(row => row.contains(",sent,")) == 127
+
+    shown = shown_steps("{link}?page=2")
+    expect shown[0] == "201|0|202|queued|199|199|0 to 126|127 of 127|73|The window is full."
+    power_loss()
+    start([])
+    expect shown_steps("{link}?page=2") == shown
+  })
+}
+
+test "a window that holds more than its new size is shown closing in, and never overfull" {
+  with_server(() => {
+    link = link_of(
+      "g",
+      "link g window=4 timeout=100 / 0 g send p / 0 g send q / 0 g send r / 10 g window 1 / 20 g send s / 30 g recv 2 / 110 g recv 0 / 120 g ack 0 / 130 g recv 1 / 140 g ack 2",
+    )
+    expect shown_steps(link)[2..] == [
+      "3|0|4|sent|2|2|0 to 2|3 of 4|0|r",
+      "4|10|5|window size|||0 to 2|3 of 3|0|The size goes from 4 to 1 as frames are released, and is 3 for now.",
+      "5|20|6|queued|3|3|0 to 2|3 of 3|1|s The window is full.",
+      "6|30|7|held|2|2|0 to 2|3 of 3|1|The receiver is waiting for frame 0 (seq 0).",
+      "7|100||timeout|||0 to 2|3 of 3|1|Retransmitted seq 0 to 2.",
+      "8|110|8|passed on|0|0|0 to 2|3 of 3|1|p",
+      "9|120|9|ack|0|0|1 to 2|2 of 2|1|",
+      "10|130|10|passed on|1|1|1 to 2|2 of 2|1|q",
+      "11|130|10|passed on|2|2|1 to 2|2 of 2|1|r",
+      "12|140|11|ack|2|2|empty|0 of 1|1|",
+      "13|140|11|sent|3|3|3|1 of 1|0|s",
+    ]
+  })
+}
