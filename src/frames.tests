@@ -68,7 +68,7 @@ fn timeouts_in_window(frame: Size, all: [Step]) -> Int {
 }
 
 test "a noisy link's frames agree with its steps and its totals" {
-  link = noisy_link(each(1, 2), each(1, 4, 127), each(0, 400))
+  link = noisy_link(each(1, 2), each(1, 4, 127), each(0, 400), is_resized: each(false, true))
   all = link.pages.flat_map(page => page)
   found = frames_of(link)
   expect found == List.filled_by(600, number => model_frame(number, all))

@@ -37,7 +37,7 @@ fn model_kind(frame: Frame, late: Millis) -> Kind? {
 }
 
 test "a noisy link's gaps are its longest runs of late or missing frames" {
-  link = noisy_link(each(1, 2), each(1, 4, 127), each(0, 400))
+  link = noisy_link(each(1, 2), each(1, 4, 127), each(0, 400), is_resized: each(false, true))
   late = each(0, 30, 200)
   all = frames_of(link)
   runs = all

@@ -121,10 +121,58 @@ test "a silent link times out until the capture ends, in one step" {
 
 expect steps_of("window=1 timeout=1", "").is_empty()
 
+test "copies that are still on the line when the window is made smaller are duplicates" {
+  window = each(2, 64, 65, 100, 127)
+  arrivals = List.filled_by(window, frame => "a recv {frame}\n")
+
+  // Two windows are released, the second by a garbled acknowledgment, so the size falls at once.
+  var records = "0 a window {window}\n{"0 a send\n".repeat(2 * window)}"
+  for arrival in arrivals { records.add("50 {arrival}") }
+  records.add("110 a ack {window - 1}\n120 a ack {2 * window - 1}\n130 a window 1\n")
+  for arrival in arrivals { records.add("150 {arrival}") }
+
+  found = events_of("window={each(1, window)} timeout=100", records)
+  expect found.last_items(window) == List.filled_by(window, frame => Event.duplicate(frame))
+}
+
+test "a frame that's held beyond a smaller window is still passed on, once" {
+  found = events_of(
+    "window=3 timeout=100",
+    """
+      0 a send p
+      0 a send q
+      0 a send r
+      1 a recv 2
+      2 a ack 2
+      3 a window 1
+      4 a recv 2
+      5 a recv 1
+      6 a recv 0
+      7 a recv 1
+      """,
+  )
+
+  expect found[5..] == [
+    :resized(3, 1),
+    :duplicate(2),
+    :recv_beyond_window(1),
+    :passed_on(0, "p"),
+    :passed_on(1, "q"),
+    :passed_on(2, "r"),
+  ]
+}
+
+test "a window line starts from the size that a closing window has reached" {
+  records =
+    "{"0 a send x\n".repeat(4)}1 a window 1\n2 a recv 0\n3 a ack 0\n4 a send y\n5 a window 4"
+  expect events_of("window=4 timeout=100", records).last_items(3)
+    == [:queued(4, "y"), :resized(3, 4), :sent(4, "y")]
+}
+
 // A plain model of a live link on a noisy line. It goes a millisecond at a time, knows frames only
 // by their 8-bit numbers, and writes both a capture and a log of what really happened.
 type LiveLink {
-  window: Int,
+  window: Int,  // the last size that it was given
   timeout: Int,
   next_number: Int,
   expected_number: Int,
@@ -139,6 +187,8 @@ type LiveLink {
   log: List<Text> = [],
 }
 
+fn LiveLink.size(self) -> Int { max(@window, @unacknowledged.size) }
+
 fn LiveLink.tick(edit self) {
   @now += 1
   if @unacknowledged.is_empty() { return }
@@ -147,7 +197,7 @@ fn LiveLink.tick(edit self) {
   @timer = 0
   @log.push("{@now} resent {@unacknowledged.map(((number, _)) => number)}")
   for frame in @unacknowledged { @on_the_line.push_back(frame) }
-  while @on_the_line.size > @window { @on_the_line.pop_back() }
+  while @on_the_line.size > @size() { @on_the_line.pop_back() }
 }
 
 fn LiveLink.fill_window(edit self) {
@@ -165,11 +215,18 @@ fn LiveLink.send(edit self, payload: Str) {
   @fill_window()
 }
 
+fn LiveLink.resize(edit self, window: Int) {
+  @records.add("{@now} a window {window}\n")
+  @log.push("{@now} resized from {@size()} to {window}")
+  @window = window
+  @fill_window()
+}
+
 fn LiveLink.carry_frame(edit self, is_lost: Bool) {
   (number, payload) = @on_the_line.pop_front() else return
   if is_lost { return }
   @records.add("{@now} a recv {number}\n")
-  if (number - @expected_number).floor_mod(256) < @window { @early[number] = payload }
+  if (number - @expected_number).floor_mod(256) < @size() { @early[number] = payload }
   while @early.swap_remove(@expected_number) is some(next) {
     @log.push("{@now} passed {@expected_number} {next}")
     @last_passed = @expected_number
@@ -209,6 +266,7 @@ fn as_log(found: [Step], first: Int, timeout: Int) -> List<Text> {
         log.push("{at + i * timeout} resent {numbers}")
       }
       :ack_unsent(number) => log.push("{at} nonsense {number}")
+      :resized(from, to) => log.push("{at} resized from {from} to {to}")
       :queued(_, _) | :held(_) | :duplicate(_) | :repeated_ack(_) => {}
       else => log.push("{at} false alarm")
     }
@@ -219,10 +277,12 @@ fn as_log(found: [Step], first: Int, timeout: Int) -> List<Text> {
 
 test "a replay agrees with a live link on a noisy line, over several wraps" {
   (window, timeout, first) = (each(1, 2, 7, 64, 127), each(3, 40), each(0, 251))
+  is_resized = each(false, true)
   var rng = random.new(each(1, 2))
   var live = LiveLink { window, timeout, next_number: first, expected_number: first }
   for i in 0..600 {
     live.send("reading {i}")
+    if is_resized and rng.below(15) == 0 { live.resize([1, 2, 7, 64, 100, 127][rng.below(6)]) }
 
     // Some stretches only send, which fills even the largest window.
     if i % 300 >= 150 { continue }

@@ -15,12 +15,16 @@ pub fn frames_in(settings: Str, records: Str) -> List<Frame> {
 }
 
 // Returns the replay of 600 frames on a noisy line. It limps along for `healthy` frames, and after
-// that a frame may be acknowledged without arriving.
-pub fn noisy_link(seed: u64, window: Int, healthy: Int) -> LinkReport {
+// that a frame may be acknowledged without arriving. If `is_resized`, its window's size wanders.
+pub fn noisy_link(seed: u64, window: Int, healthy: Int, is_resized: Bool = false) -> LinkReport {
   var rng = random.new(seed), capture = "link a window={window} timeout=30 first=250\n"
   var now = 0, offered = 0, delivered = 0
   while offered < 600 {
     now += rng.below(3) * rng.below(12)
+    if is_resized and rng.below(40) == 0 {
+      capture.add("{now} a window {1 + rng.below(min(2 * window, 127))}\n")
+    }
+
     match rng.below(10) {
       0..=3 => {
         capture.add("{now} a send T={offered}\n")
