@@ -89,6 +89,17 @@ download frames | {
 expect "the interrupted download" 18 "$(cat events.status)"
 expect "the interrupted download of frames" 18 "$(cat frames.status)"
 
+# The same traffic after a window line has every step keep its size, which takes the most room.
+{
+  printf 'link a window=1 timeout=1\n0 a window 127\n'
+  sed 1d capture.txt
+} | head -c $((16 * 1024 * 1024)) >resized.txt
+replay=$(curl -s -o reply -w '%{redirect_url}' -F kiln=K1 -F capture=@resized.txt "$URL/replays")
+[ -n "$replay" ] || fail "the resized upload was refused: $(tail -4 reply)"
+expect "its last page" 200 "$(status "$replay/links/a?page=$(((steps + 200) / 200))")"
+grep -q "id=\"step-$((steps + 1))\"" reply || fail "its last step is missing"
+grep -q "127 of 127" reply || fail "its last page doesn't have the new size"
+
 echo >>capture.txt
 expect "one byte more" 413 "$(status -F kiln=K1 -F capture=@capture.txt "$URL/replays")"
 
