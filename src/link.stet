@@ -2,7 +2,9 @@
 import ./capture { LinkTraffic, Record }
 import ./receiver { Receiver }
 import ./replay_rules {
-  Duty, History, duty_after, every_record_is_answered, has_answer, history, is_faithful, size_of,
+  Duty, History, duty_after, every_record_is_answered, has_answer, has_asked_size,
+  has_room_for_queued, history, is_faithful, room_is_used, sends_at_once, size_of,
+  sizes_are_as_asked,
 }
 import ./retransmitter { Millis, Retransmitter, WindowSize }
 import ./steps { Event, Progress, SizeByte, Step, may_follow, passed_frames, progress_before }
@@ -21,6 +23,14 @@ pub fn replay(traffic: LinkTraffic, ends_at: Millis) -> List<Step> {
   // The window never holds more frames than its size.
   claim every each in result {
     0 <= each.after.sent - each.after.released <= each.window_size(traffic.config)
+  }
+
+  // It has the size that the capture asked for, and no frame is sent that doesn't fit in that.
+  claim every i in 0..result.size { has_asked_size(result, i, traffic.config) }
+
+  // A frame stays queued only while the window has no room for it.
+  claim every i in 0..result.size {
+    if has_room_for_queued(result[i], traffic.config) { sends_at_once(result, i + 1) }
   }
 
   // No frame is passed on twice, out of order, or after a gap.
@@ -49,6 +59,8 @@ pub fn replay(traffic: LinkTraffic, ends_at: Millis) -> List<Step> {
 
   link.run_timer(ends_at)
   proof every_record_is_answered(traffic, ends_at, link.steps)
+  proof sizes_are_as_asked(traffic, ends_at, link.steps)
+  proof room_is_used(traffic, ends_at, link.steps)
   take link.steps
 }
 

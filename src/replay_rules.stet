@@ -218,6 +218,37 @@ pub spec fn reads_ack(number: u8, first: u8, before: Progress, step: Step) -> Bo
   releases and is_reported == names_no_sent_frame
 }
 
+// Returns the size that the capture has last asked for.
+pub spec fn asked_in(steps: [Step], config: Config) -> Int {
+  step = steps.last() else return config.window
+  if step.event is :resized(_, to) { to } else { asked_in(steps[..steps.size - 1], config) }
+}
+
+// The window has the size that was last asked for. It may be wider only to keep frames that it
+// already held, and then it takes no more.
+pub spec fn has_asked_size(steps: [Step], index: Int, config: Config) -> Bool {
+  step = steps.get(index) else return false
+  asked = asked_in(steps[..index + 1], config)
+  size = step.window_size(config)
+  size == asked
+    or (asked < size == step.after.sent - step.after.released
+      and step.after.sent == progress_before(steps, index).sent)
+}
+
+pub spec fn has_room_for_queued(step: Step, config: Config) -> Bool {
+  step.after.sent < step.after.offered
+    and step.after.sent - step.after.released < step.window_size(config)
+}
+
+// Whether the step at `index` sends a frame, at the same time and line as the one before it.
+pub spec fn sends_at_once(steps: [Step], index: Int) -> Bool {
+  steps.get(index - 1) is some(cause)
+    and steps.get(index) is some(step)
+    and step.event is :sent(_, _)
+    and step.at == cause.at
+    and step.line == cause.line
+}
+
 proof fn arrival_is_read(number: u8, config: Config, past: History, earlier: [Step], step: Step) {
   require answers_recv(step, number, config, past)
   require past.progress == progress_before(earlier, earlier.size)
@@ -269,4 +300,30 @@ pub proof fn every_record_is_answered(traffic: LinkTraffic, ends_at: Int, steps:
     :recv(number) => arrival_is_read(number, traffic.config, past, earlier, step)
     :ack(number) => ack_is_read(number, traffic.config, past.progress, step)
   }
+}
+
+pub proof fn sizes_are_as_asked(traffic: LinkTraffic, ends_at: Int, steps: [Step]) {
+  require is_faithful(traffic, ends_at, steps)
+  require every i in 0..steps.size { may_follow(progress_before(steps, i), steps[i]) }
+  claim history(traffic, ends_at, steps).progress == progress_before(steps, steps.size)
+  claim history(traffic, ends_at, steps).asked_size == asked_in(steps, traffic.config)
+  claim every i in 0..steps.size { has_asked_size(steps, i, traffic.config) }
+
+  if steps.size > 0 {
+    sizes_are_as_asked(traffic, ends_at, steps[..steps.size - 1])
+  }
+}
+
+pub proof fn room_is_used(traffic: LinkTraffic, ends_at: Int, steps: [Step]) {
+  require is_faithful(traffic, ends_at, steps)
+  require every i in 0..steps.size { may_follow(progress_before(steps, i), steps[i]) }
+  claim if steps.last() is some(step) and has_room_for_queued(step, traffic.config) {
+    duty_after(traffic, ends_at, steps) is :send
+  }
+
+  claim every i in 0..steps.size - 1 {
+    if has_room_for_queued(steps[i], traffic.config) { sends_at_once(steps, i + 1) }
+  }
+
+  if steps.size > 0 { room_is_used(traffic, ends_at, steps[..steps.size - 1]) }
 }
