@@ -41,12 +41,14 @@ A capture is UTF-8 text of up to 16 MiB. Blank lines and those that start with `
     0 zone-1 send T=1021
     20 zone-1 recv 253
     40 zone-1 ack 253
+    5000 zone-1 window 8
 
 `link` declares a link: its window (1 to 127 frames), its timeout in milliseconds, and the sequence number of its first frame (0 if left out). Every other line has a time in milliseconds, a link and one of these:
 
 - `send PAYLOAD`: the controller has a new frame to send. The replay numbers it, and works out any retransmissions.
 - `recv SEQ`: that frame reached the supervisor. A lost frame has no such line.
 - `ack SEQ`: an acknowledgment of that frame, and all before it, reached the controller.
+- `window SIZE`: the controller and the receiver were given a new window size, from 1 to 127. Queued frames that now have room are sent, and the timer runs on. If the window holds more frames than that, it sends no new ones, and its size comes down as they're released.
 
 All links share one clock, and a link's own times can't go backward.
 
@@ -59,8 +61,10 @@ All links share one clock, and a link's own times can't go backward.
 - Every record is acted on, once and in order, at its own time and line. Each step is the one that's due: the answer to a record, a frame that it lets through or makes room for, or a run of timeouts, counted exactly. None is missing at the end, and frames carry their own payloads. src/replay_rules.stet says what's due, in terms of the capture and the steps alone.
 - An acknowledgment releases frames exactly when it names one in the window, and releases them up to that one. It never releases one that hasn't been sent.
 - An acknowledgment whose number belongs to none of the last 128 frames sent is reported as an anomaly, and moves nothing. One that releases frames is an anomaly exactly when the receiver hasn't passed them all on.
-- A sent frame is recognized when it arrives, if it's at most a window behind the receiver and its number hasn't been used again. It's passed on if it's the one that's awaited, and is an anomaly only if it's beyond the receiver's window.
-- At no step does the window hold more frames than its size.
+- A sent frame is recognized when it arrives, if its number hasn't been used again, and it's behind the receiver by no more than the widest that the window has been. It's passed on if it's the one that's awaited, and is an anomaly only if it's beyond the receiver's window.
+- At no step does the window hold more frames than its size at that step.
+- That size is the one in the link's last `window` line so far, or else its declaration. It's larger only while the window is full of frames that were sent earlier, and no new frame is sent then.
+- A frame stays queued only while the window has no room for it. If a step leaves room, the next one sends a frame, at the same time and line.
 - Frames are passed on in order, with none repeated or skipped, as soon as they and all before them have been accepted, and only after they were sent.
 
 These start from the records that were read. Reading them from the file is only tested. Stale acknowledgments and arrivals of unsent frames are proved to get steps of their own kinds, but that those kinds count as anomalies is only tested.
@@ -95,8 +99,9 @@ The first of the rules on stored data is also checked at every change, which is 
 ## What's only tested
 
 - Reading a capture, including generated ones that have to read back as they were written.
-- That the rules of a replay fit a real link. Replays are compared with a model of a live one on a noisy line, and not with the controllers themselves.
-- The pages, with their totals and the links between them, the timeline and the spreadsheets.
+- That the rules of a replay fit a real link. Replays are compared with a model of a live one on a noisy line, with and without changes of size, and not with the controllers themselves.
+- The pages, with their totals, each step's count and meter, and the links between them, the timeline and the spreadsheets.
+- That the sample's spreadsheets are byte for byte what earlier versions gave. That a data folder from before `window` lines still opens and shows the same was tried by hand.
 - The frames and gaps of generated noisy links, against slow models.
 - Uploads and deletions through crashes and disk faults, requests that race, the limits on what's stored, and the 429 for an upload that waits too long.
-- On the built server: the largest capture through every route, a deletion during a download, and the 1 GiB quota, with its being freed by a deletion. test/quota.sh needs that much free disk.
+- On the built server: the largest capture through every route, its upload with a `window` line, a deletion during a download, and the 1 GiB quota, with its being freed by a deletion. test/quota.sh needs that much free disk.
