@@ -56,45 +56,45 @@ All links share one clock, and a link's own times can't go backward.
 
 **Sequence numbers.** Two that are less than 128 apart are ordered correctly, across wraparound too.
 
-**A link's replay,** for any records:
+**A link's replay,** for any traffic:
 
-- Every record is acted on, once and in order, at its own time and line. Each step is the one that's due: the answer to a record, a frame that it lets through or makes room for, or a run of timeouts, counted exactly. None is missing at the end, and frames carry their own payloads. src/replay_rules.stet says what's due, in terms of the capture and the steps alone.
+- Every `send`, `recv`, `ack` and `window` line is acted on, once and in order, at its own time. The only other steps are for the frames that a line lets through or makes room for, and for timeouts, which are counted exactly. No step is missing, and frames carry their own payloads. src/replay_rules.stet has the exact rules.
 - An acknowledgment releases frames exactly when it names one in the window, and releases them up to that one. It never releases one that hasn't been sent.
 - An acknowledgment whose number belongs to none of the last 128 frames sent is reported as an anomaly, and moves nothing. One that releases frames is an anomaly exactly when the receiver hasn't passed them all on.
-- A sent frame is recognized when it arrives, if its number hasn't been used again, and it's behind the receiver by no more than the widest that the window has been. It's passed on if it's the one that's awaited, and is an anomaly only if it's beyond the receiver's window.
-- At no step does the window hold more frames than its size at that step.
-- That size is the one in the link's last `window` line so far, or else its declaration. It's larger only while the window is full of frames that were sent earlier, and no new frame is sent then.
-- A frame stays queued only while the window has no room for it. If a step leaves room, the next one sends a frame, at the same time and line.
+- A sent frame is recognized when it arrives, unless its number has been used again, or it's more than a window behind the receiver. That means the widest window that the link has had so far. A recognized frame is passed on if it's the one that's awaited, and is an anomaly only if it's beyond the receiver's window.
+- The window never holds more frames than its size. That's the size that the capture last asked for, with one exception: if a `window` line asks for fewer frames than the window holds, it keeps them, and their number counts as its size until enough are released. No new frame is sent meanwhile.
+- A frame stays queued only while the window has no room for it. If a step leaves room for a queued frame, the next step sends it, at the same time and line.
 - Frames are passed on in order, with none repeated or skipped, as soon as they and all before them have been accepted, and only after they were sent.
 
-These start from the records that were read. Reading them from the file is only tested. Stale acknowledgments and arrivals of unsent frames are proved to get steps of their own kinds, but that those kinds count as anomalies is only tested.
+Reading the lines from the file is only tested. Every step is proved to be of the right kind, but apart from the cases above, which kinds count as anomalies is only tested. That includes stale acknowledgments and arrivals of unsent frames.
 
-**A capture's report.** Each link of a capture that can be read gets its own replay, split into pages that hold every step in order. Its totals add up those steps, and it notes each page that has timeouts or anomalies, and no other of its pages. This stops at the data. Showing it is only tested.
+**A capture's report.** Each link of a capture that can be read gets its own replay, split into pages that hold every step in order. The link's totals add up those steps, and a page is noted as having timeouts or anomalies exactly when it has some. Showing all this is only tested.
 
-**A link's frames,** for any steps that move frames on in their turn, as a replay's are proved to:
+**A link's frames,** for the steps of any replay:
 
-- Every frame offered has exactly one row, in order. The row has that frame's payload, the first step at which it was offered, sent, arrived, passed on and released, and the number of timeouts while it was in the window. src/frame_rules.stet says so in terms of the steps alone.
+- Every frame offered has exactly one row, in order. The row has that frame's payload, the first step at which it was offered, sent, arrived, passed on and released, and the number of timeouts while it was in the window. src/frame_rules.stet has the exact rules.
 - Its fate is the one that the link's totals and arrivals call for, and the rows' retransmissions add up to the link's.
 
-To save memory, a row may be given out as soon as 256 later frames have been sent. That no later step is about its frame is checked at each step, and such a step would fail the request.
-
-**A link's gaps,** for any such rows and any `late`:
+**A link's gaps,** for those frames and any `late`:
 
 - Every late or missing frame is in exactly one gap, and no other frame is in any.
 - The gaps are in order. Each is a longest run of its kind, with the right times, worst delay and cause.
 
-These are proved of the code that's given the steps, or the rows, one at a time. The loops that feed it from the stored pages and pass its answers on are only tested. So are narrowing, paging, the page's counts of fates and the showing of each cell.
+For both frames and gaps, it's working them out that's proved. Fetching the stored steps and handing the rows to a page or a spreadsheet are only tested. So are `from` and `to`, paging, the page's counts of fates and the showing of each cell.
 
-**The stored data,** for every route, and assuming that Stet's store works as documented:
+**The stored data,** assuming that Stet's store works as documented:
 
-- A replay is saved with all of its pages, each with the right number and count of steps, and with no others. It's deleted with all of them. In between, neither it nor its pages change.
-- Saving a new replay stores just the capture, totals and pages that it was given, and deleting one leaves the others alone. That an upload passes it the file that was replayed, and that a valid upload is accepted, are only tested.
+- Whatever the route, a replay is saved with all of its pages, each with the right number and count of steps, and with no others. It's deleted with all of them. In between, neither it nor its pages change.
+- Saving a new replay stores just the capture, totals and pages that it was given, and deleting one leaves the others alone.
+
+It's only tested that a valid upload is accepted, that it saves the uploaded file with that file's own replay, and that a request deletes no replay but the one that it asks to.
 
 The proofs cover calls that return. They don't rule out a panic, or a request that runs out of time or memory.
 
 ## What's checked at run time
 
-The first of the rules on stored data is also checked at every change, which is refused if it breaks it.
+- The first rule on stored data is also checked at every change. A change that breaks it is refused.
+- To save memory, a frame's row is finished once 256 later frames have been sent. Each later step is checked, and one that would change that row fails the request.
 
 ## What's only tested
 
