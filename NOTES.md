@@ -1,7 +1,7 @@
 # Notes
 
 ## Open questions about the spec
-1. What should a `window` line do when the window holds more frames than the new size? Taking that size at once would break rule 3. For now the size comes down as those frames are released, at both ends (see "Changing a window's size"). Do the real controller and receiver do the same, or should such a capture be refused?
+None.
 
 ## What must always hold
 1. Two sequence numbers less than 128 apart are ordered correctly, even across the wrap from 255 to 0.
@@ -29,6 +29,8 @@
 - A link's timer runs until the last time in the whole capture. Timeouts with no record of that link between them are one step, with their count.
 - The Frame column counts a link's frames from 0 and doesn't wrap. Seq is the number on the wire.
 - A capture's lines end with LF or CR LF. A lone CR doesn't end one, so it can be part of a payload or a comment.
+- A capture is taken as whole, even if its last line has no ending.
+- A controller that restarts its numbering must be declared as a new link.
 - A capture with a bad line is refused whole, and the first such line is named.
 - Uploading the same bytes under the same kiln name leads to the replay that's already there, even if an older version of the console made it. To replay a capture afresh, delete it first.
 - A capture may have 1,000 links. A link's name has up to 64 letters, digits, `-` or `_`, a payload up to 1,024 bytes without the blanks around it, a time up to 15 digits, and a kiln's name up to 100 characters.
@@ -41,7 +43,7 @@
 
 ### Changing a window's size
 - A `window` line gives both ends its size at once, if the unacknowledged frames fit in it. Queued frames that then have room are sent, with that line's time and line number.
-- If they don't fit, the size goes down only to their number, and follows it down at each release until it reaches the line's. Meanwhile the window is full, so nothing new is sent, and a timeout resends all of it. A later `window` line takes the earlier one's place.
+- If they don't fit, the size at both ends goes down only to their number, and follows it down at each release until it reaches the line's. Meanwhile the window is full, so nothing new is sent, and a timeout resends all of it. A later `window` line takes the earlier one's place.
 - The line's step reads `The size goes from 4 to 8.`, or if the frames don't fit, `The size goes from 4 to 1 as frames are released, and is 3 for now.` The first number is the size at the step before. A line that repeats the size gets a step too.
 - The receiver keeps the frames that it holds, even beyond a smaller window, and passes them on in their turn. Another arrival of one is a duplicate.
 - A step's count and meter use the size at that step. The top of a link's pages and the replay's table give the size that it was declared with.
