@@ -1083,3 +1083,54 @@ test "a window that holds more than its new size is shown closing in, and never 
     ]
   })
 }
+
+// Frame 1's recv line is missing.
+const missed_line = "link a window=4 timeout=100 / 0 a send p / 2 a recv 0 / 4 a ack 0 / 10 a send q / 14 a ack 1 / 20 a send r / 22 a recv 2 / 24 a ack 2"
+
+// Returns the notices that a view's page has above its table.
+fn notices(address: Str) -> List<Text> {
+  reply = anonymous().get(address)
+  expect reply.status() == 200
+  between(reply.body.cut_text("<table>").0, "<p class='anomaly'>", "</p>")
+}
+
+test "a frame that was released but never passed on is pointed out, however a view is narrowed" {
+  with_server(() => {
+    link = link_of("a", missed_line)
+    for view in ["gaps", "frames", "gaps?to=5", "frames?to=5"] {
+      expect notices("{link}/{view}") == [
+        "Frame 1 (seq 1) was released at 14 ms but never passed on, so every later frame counts as missing, and later gaps are hidden. If the capture missed its recv line, add that line and upload it again.",
+      ]
+    }
+
+    expect gap_rows(link, "to=5").is_empty() and frame_rows(link, "to=5").size == 1
+    expect gap_rows(link) == ["missing,1,2,2,10,,,lost"]
+  })
+}
+
+test "a dropped frame that was released is pointed out too" {
+  with_server(() => {
+    link = link_of(
+      "b",
+      "link b window=1 timeout=100 first=255 / 0 b send p / 10 b ack 255 / 20 b send q / 30 b recv 0 / 40 b recv 255 / 50 b ack 0",
+    )
+    expect frame_rows(link)[1].ends_with(",dropped")
+    for view in ["gaps", "frames"] {
+      expect notices("{link}/{view}").map(notice => copy notice.cut_text(" but ").0)
+        == ["Frame 1 (seq 0) was released at 50 ms"]
+    }
+  })
+}
+
+test "there's no notice if no frame is missing, or the first that is was never released" {
+  with_server(() => {
+    for capture in [
+      missed_line.replace("10 a send q", "10 a send q / 12 a recv 1"),
+      "{missed_line} / 30 a recv 1",
+      "link a window=4 timeout=100 / 0 a send p",
+    ] {
+      link = link_of("a", capture)
+      expect notices("{link}/gaps").is_empty() and notices("{link}/frames").is_empty()
+    }
+  })
+}
