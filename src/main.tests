@@ -1134,3 +1134,62 @@ test "there's no notice if no frame is missing, or the first that is was never r
     }
   })
 }
+
+fn notice_of(frame: Str, seq: Str, released: Str) -> Text {
+  "Frame {frame} (seq {seq}) was released at {released} ms but never passed on, so every later frame counts as missing, and later gaps are hidden. If the capture missed its recv line, add that line and upload it again."
+}
+
+type FrameCount = Int where 0 <= it <= 280
+
+test "whichever recv line a healthy link's capture misses, every page names that frame" (
+  first: u8,
+  before: FrameCount,
+  after: FrameCount,
+) {
+  var capture = "link a window=4 timeout=100 first={first}\n"
+  for i in 0..=before + after {
+    capture.add("{10 * i} a send\n")
+    if i != before { capture.add("{10 * i + 2} a recv {(first + i) % 256}\n") }
+    capture.add("{10 * i + 4} a ack {(first + i) % 256}\n")
+  }
+
+  notice = notice_of("{before}", "{(first + before) % 256}", "{10 * before + 4}")
+  last_page = (before + after) / 200 + 1
+  with_server(() => {
+    link = link_of("a", capture)
+    for view in ["gaps?late=0", "gaps?to=0", "frames?page={last_page}", "frames?from=9999"] {
+      expect notices("{link}/{view}") == [notice]
+    }
+  })
+}
+
+type Seq = Int where 0 <= it <= 2
+type Line = send | recv(Seq) | ack(Seq) | window(Few) | noise(steps: u8)
+
+test "for any traffic, the notice is that of the first missing frame's row, if it was released" (
+  lines: [Line; 10],
+) {
+  var capture = "link a window=2 timeout=3\n0 a send\n"
+  for at, line in lines {
+    capture.add(match line {
+      :send => "{at} a send\n"
+      :recv(seq) => "{at} a recv {seq}\n"
+      :ack(seq) => "{at} a ack {seq}\n"
+      :window(size) => "{at} a window {size}\n"
+      :noise(steps) => "{at} a ack 99\n".repeat(steps)
+    })
+  }
+
+  with_server(() => {
+    link = link_of("a", capture)
+    missing = frame_rows(link).first_where(row => not row.ends_with(",passed on")) else ""
+    expected: List<Text> = match missing.split(',').list() {
+      [frame, seq, _, _, _, _, _, released, ..] if released != "" => [
+        notice_of(frame, seq, released),
+      ]
+      else => []
+    }
+
+    expect notices("{link}/frames") == expected and notices("{link}/gaps") == expected
+  })
+}
