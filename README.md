@@ -31,6 +31,8 @@ Open http://127.0.0.1:8080 and upload a capture, or:
 
 The frames and the gaps take `from` and `to`, which keep the frames offered in that span and the gaps that overlap it. The gaps also take `late`, the longest delay that's on time, which is the link's timeout if left out. All three are in milliseconds. On these pages, each time links to its step. NOTES.md defines the fates and the causes.
 
+**A capture that missed a `recv` line hides that link's later gaps.** It can't be told from a false acknowledgment, so the replay's receiver waits for that frame for good, and every later frame counts as missing. Whenever a link's first missing frame was released, each page of its frames and gaps says so above the table, and names the frame. The spreadsheets don't.
+
 Both views are worked out from a link's stored steps at each request. On the densest captures a page takes about a second and 100 MB of memory, so with 3 GB, those past about 20 at once get 503.
 
 ## Captures
@@ -80,7 +82,7 @@ Reading the lines from the file is only tested. Every step is proved to be of th
 - Every late or missing frame is in exactly one gap, and no other frame is in any.
 - The gaps are in order. Each is a longest run of its kind, with the right times, worst delay and cause.
 
-For both frames and gaps, it's working them out that's proved. Fetching the stored steps and handing the rows to a page or a spreadsheet are only tested. So are `from` and `to`, paging, the page's counts of fates and the showing of each cell.
+For both frames and gaps, it's working them out that's proved. Fetching the stored steps and handing the rows to a page or a spreadsheet are only tested. So are `from` and `to`, paging, the page's counts of fates, the notice about a missed line and the showing of each cell.
 
 **The stored data,** assuming that Stet's store works as documented:
 

@@ -23,9 +23,9 @@ const headings: List<Text> = [
   "Released (ms)", "Delay (ms)", "Retransmissions", "Fate",
 ]
 
-pub fn View.html(self, replay_id: Str, link: LinkSummary) -> Html {
+pub fn View.html(self, replay_id: Str, link: LinkSummary, warning: Html) -> Html {
   counts = Fate.all.map(fate => "{@fate_counts[Int(fate)].with_commas()} {fate.label}")
-  summary: Html = "<p>Over the whole link: {counts.join(", ")}.</p>"
+  summary: Html = "{warning}<p>Over the whole link: {counts.join(", ")}.</p>"
   settings = listing.span_settings(@span)
   Listing { replay_id, link_name: link.name, view: "frames", settings }.html(
     summary,

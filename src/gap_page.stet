@@ -11,13 +11,19 @@ const headings: List<Text> = [
   "Cause",
 ]
 
-pub fn html(replay_id: Str, link: LinkSummary, given: GapSettings, page: Page<Gap>) -> Html {
+pub fn html(
+  replay_id: Str,
+  link: LinkSummary,
+  warning: Html,
+  given: GapSettings,
+  page: Page<Gap>,
+) -> Html {
   var causes = List<Cause>()
   for gap in page.rows { causes.push_unique(gap.cause) }
   explained: List<Html> = causes.map(cause => "<p><b>{cause.label()}</b>: {explanation(cause)}</p>")
 
   summary: Html = """
-    <p>A frame is missing if it wasn't passed on, and late if that took over {given.late_on(link.config)} ms from its offer.</p>
+    {warning}<p>A frame is missing if it wasn't passed on, and late if that took over {given.late_on(link.config)} ms from its offer.</p>
     {explained}
     """
 

@@ -14,6 +14,7 @@ import ./layout
 import ./link_page
 import ./listing
 import ./narrowing { GapQuery, GapSettings, SpanQuery }
+import ./notice
 import ./report { LinkSummary }
 import ./state { database, State }
 import ./steps { Step }
@@ -102,7 +103,8 @@ fn show_frames(
     frame => view.add(frame),
   )
   if not view.page.exists() { fail error.not_found() }
-  layout.respond("{kiln}: {name}'s frames", view.html(id, link))
+  warning = notice.html(link, page => read_page(request, id, name, page))
+  layout.respond("{kiln}: {name}'s frames", view.html(id, link, warning))
 }
 
 fn download_frames(
@@ -161,7 +163,8 @@ fn show_gaps(
   var page = listing.page<Gap>(wanted.page)
   for_each_gap(request, id, link, given, gap => page.add(gap))
   if not page.exists() { fail error.not_found() }
-  layout.respond("{kiln}: {name}'s gaps", gap_page.html(id, link, given, page))
+  warning = notice.html(link, number => read_page(request, id, name, number))
+  layout.respond("{kiln}: {name}'s gaps", gap_page.html(id, link, warning, given, page))
 }
 
 fn download_gaps(

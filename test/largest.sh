@@ -64,6 +64,7 @@ grep -q "<tr><td>$((frames - 1))</td>" reply || fail "the last frame is missing"
 grep -q "0 dropped, 1,841,500 lost, 0 unanswered" reply || fail "the fates are miscounted"
 expect "the gaps" 200 "$(status "$link/gaps")"
 grep -q "<td>missing</td><td>0</td><td>$((frames - 1))</td>" reply || fail "the gap is missing"
+grep -q "Frame 0 (seq 0) was released at 0 ms" reply || fail "the notice is missing"
 expect "the gaps' spreadsheet" 200 "$(status "$link/gaps.csv")"
 expect "its row" "missing,0,$((frames - 1)),$frames,0,,,lost" "$(sed 1d reply | tr -d '"\r')"
 expect "a spreadsheet of no frames" 200 "$(status "$link/frames.csv?from=1")"
