@@ -1193,3 +1193,33 @@ test "for any traffic, the notice is that of the first missing frame's row, if i
     expect notices("{link}/frames") == expected and notices("{link}/gaps") == expected
   })
 }
+
+test "a line with a CR inside it is refused, and nothing is saved" {
+  why = "it has a CR in it, and lines must end with LF or CR LF."
+  with_server(() => {
+    for line in ["0 a send p\r10 a recv 0\r20 a ack 0", "# note\r0 a send p", "0 a send p \r q"] {
+      refused = upload("K1", "link a window=2 timeout=100\n{line}")
+      expect refused.status() == 400 and refused.contains("Line 2: {why}")
+    }
+
+    refused = upload("K1", missed_line.replace(" / ", "\r"))
+    expect refused.status() == 400 and refused.contains("Line 1: {why}")
+    expect listed_count() == 0
+  })
+}
+
+fn spreadsheets(link: Str) -> List<Text> {
+  ["events", "frames", "gaps"].map(view => {
+    reply = anonymous().get("{link}/{view}.csv")
+    expect reply.status() == 200
+    copy reply.body
+  })
+}
+
+test "a CR at either end of a line changes no spreadsheet" {
+  ending = each("\r\n", "\r\r\n", "\n\r")
+  with_server(() => {
+    expect spreadsheets(link_of("a", missed_line.replace(" / ", ending) + ending))
+      == spreadsheets(link_of("a", missed_line))
+  })
+}
