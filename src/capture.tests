@@ -133,3 +133,40 @@ test "a capture reads back as it was written" (
 
   expect parse(text) == written
 }
+
+type Content = record | comment | nothing
+
+table Ending | chars: Str {
+  lf         | "\n"
+  cr         | "\r"
+  cr_lf      | "\r\n"
+  lf_cr      | "\n\r"
+  padded     | " \r\t\r "
+}
+
+test "however its lines end, a capture has all of its records, or is refused for a CR" (
+  pieces: List<(Content, Ending)>,
+) {
+  var text = copy declaration, written = List<Record>()
+  var line = 2, is_line_taken = false, first_bad: Int? = none
+  for (content, ending) in pieces {
+    if content != :nothing {
+      if is_line_taken and first_bad is none { first_bad = line }
+      is_line_taken = true
+      text.add(if content == :record { "0 a send p" } else { "# note" })
+    }
+
+    if content == :record { written.push(Record { line, at: 0, traffic: :send("p") }) }
+    text.add(ending.chars)
+    if ending.chars.has('\n') {
+      line += 1
+      is_line_taken = false
+    }
+  }
+
+  if first_bad is some(bad) {
+    expect refusal(text) == "Line {bad}: it has a CR in it, and lines must end with LF or CR LF."
+  } else {
+    expect parse(text).links.get("a")?.records == written
+  }
+}
