@@ -14,6 +14,7 @@ None.
 8. Every frame offered has exactly one row and one fate, and they agree with the link's steps and totals.
 9. Every late or missing frame is in exactly one gap, and no other frame is in any.
 10. A frame stays queued only while the window has no room for it.
+11. No record in an accepted capture is hidden by a line ending.
 
 ## Other rules
 - A capture is in the console's own text format (README.md). One in any other has to be converted first.
@@ -28,7 +29,8 @@ None.
 - The timer starts when a frame enters an empty window, and restarts at a timeout or a release, but not at a `window` line. A timeout comes before a record with the same time.
 - A link's timer runs until the last time in the whole capture. Timeouts with no record of that link between them are one step, with their count.
 - The Frame column counts a link's frames from 0 and doesn't wrap. Seq is the number on the wire.
-- A capture's lines end with LF or CR LF. A lone CR doesn't end one, so it can be part of a payload or a comment.
+- At either end of a line, the blanks that are ignored along with CRs are spaces, tabs and form feeds. A line that isn't UTF-8 is told that, even if it has a CR in it too.
+- A stored replay may have a CR in a payload, and keeps it. Uploading its capture again is refused, as any with such a line is.
 - A capture is taken as whole, even if its last line has no ending.
 - A controller that restarts its numbering must be declared as a new link.
 - A capture with a bad line is refused whole, and the first such line is named.

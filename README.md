@@ -37,7 +37,7 @@ Both views are worked out from a link's stored steps at each request. On the den
 
 ## Captures
 
-A capture is UTF-8 text of up to 16 MiB. Blank lines and those that start with `#` are skipped.
+A capture is UTF-8 text of up to 16 MiB. Blank lines and those that start with `#` are skipped. Lines end with LF or CR LF, and a CR at either end of a line is ignored. If a line, even a comment, has a CR with something other than blanks and CRs both before and after it, the capture is refused.
 
     link zone-1 window=4 timeout=300 first=253
     0 zone-1 send T=1021
@@ -100,7 +100,7 @@ The proofs cover calls that return. They don't rule out a panic, or a request th
 
 ## What's only tested
 
-- Reading a capture, including generated ones that have to read back as they were written.
+- Reading a capture, including generated ones that have to read back as they were written, or be refused for a CR, with any mix of line endings.
 - That the rules of a replay fit a real link. Replays are compared with a model of a live one on a noisy line, with and without changes of size, and not with the controllers themselves.
 - The pages, with their totals, each step's count and meter, and the links between them, the timeline and the spreadsheets.
 - That the sample's spreadsheets are byte for byte what earlier versions gave. That a data folder from before `window` lines still opens and shows the same was tried by hand.

@@ -29,6 +29,10 @@ pub fn parse(contents: [u8]) -> Capture {
   for bytes in (contents.strip_prefix("\u{feff}") else contents).split('\n') {
     line += 1
     text = bytes.trim().utf8() else fail bad_line(line, "it isn't UTF-8 text")
+    if text.has('\r') {
+      fail bad_line(line, "it has a CR in it, and lines must end with LF or CR LF")
+    }
+
     if text.is_empty() or text.starts_with("#") { continue }
 
     (first, rest) = next_word(text)

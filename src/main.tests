@@ -4,8 +4,10 @@ import csv
 import multipart
 import sha256
 import tasks
+import server/rules
 import server/scenarios { Reply, anonymous, power_loss, start, wait }
 import server/slots
+import ./report
 
 with scenarios
 
@@ -1222,4 +1224,52 @@ test "a CR at either end of a line changes no spreadsheet" {
     expect spreadsheets(link_of("a", missed_line.replace(" / ", ending) + ending))
       == spreadsheets(link_of("a", missed_line))
   })
+}
+
+const cr_in_payload = "link a window=2 timeout=100\n0 a send p\rq"
+
+// Saves that capture as earlier versions did.
+fn save_with_cr() {
+  reports = report.of_capture(cr_in_payload.replace("\r", " "))
+  with saved_state.Store = saved_state_disk.open(database, saved_state.Options {}) {
+    attachments.create_many(
+      rules.no_caller(),
+      "console",
+      database.upload_folder(),
+      [cr_in_payload.bytes],
+      database,
+      (state, tx, files) => {
+        id = state.add_replay(edit tx, "K1", files[0], reports)
+        _ = state.pages.update((id, "a", 1), steps => { steps[0].event = :sent(0, "p\rq") })
+      },
+    )
+  }
+}
+
+test "a stored replay with a CR in a payload keeps its pages and spreadsheets" {
+  scenarios.run(
+    () => {
+      if Env.get("EARLIER") == "yes" { save_with_cr() } else { _ = main() }
+      0
+    },
+    settings: ["EARLIER=yes"],
+    () => {
+      start(["EARLIER=no"])
+      address = target("/", "K1") else panic("it's listed")
+      for page in ["", "/links/a", "/links/a/frames", "/links/a/gaps"] {
+        expect anonymous().get("{address}{page}").status() == 200
+      }
+
+      rows = spreadsheets("{address}/links/a")
+        .flat_map(sheet => { sheet.lines()[1..].map(row => row.replace("\r", "<CR>")) })
+
+      expect rows == [
+        `"1","0","2","sent","0","0","p<CR>q","0","1","0","0","0","no",""`,
+        `"0","0","p<CR>q","0","0","","","","","0","unanswered"`,
+        "missing,0,0,1,0,,,unanswered",
+      ]
+      expect anonymous().get("{address}/capture").body == cr_in_payload
+      expect upload("K1", cr_in_payload).status() == 400
+    },
+  )
 }
