@@ -5,7 +5,7 @@ import multipart
 import sha256
 import tasks
 import server/rules
-import server/scenarios { Reply, anonymous, power_loss, start, wait }
+import server/scenarios { Reply, anonymous, kill, power_loss, start, wait }
 import server/slots
 import ./report
 
@@ -1272,4 +1272,46 @@ test "a stored replay with a CR in a payload keeps its pages and spreadsheets" {
       expect upload("K1", cr_in_payload).status() == 400
     },
   )
+}
+
+fn stored_copies() -> List<Text> {
+  paths = scenarios.main_host().edit_disk(disk => disk.files.keys())
+  paths.filter(path => path.contains("/blobs/") and not path.contains("/blobs/-"))
+}
+
+// Stops the server, and replaces or removes the file that has its only capture.
+fn damage_stored_copy(damage: fn(List<u8>) -> List<u8>?) {
+  kill()
+  [path] = stored_copies() else panic("there's one capture")
+  match damage(scenarios.read_file_bytes(path) else panic("it's there")) {
+    some(bytes) => scenarios.write_file(path, bytes)
+    none => scenarios.remove_file(path)
+  }
+
+  start([])
+}
+
+const unreadable_copy = "This capture is already here, but its stored copy can't be read. Delete its replay, and upload it again."
+
+test "an upload whose stored copy can't be read gets 409, until that replay is deleted" {
+  is_removed = each(false, true)
+  with_server(() => {
+    old_address = replay_of("K", sample)
+    damage_stored_copy(bytes => if is_removed { none } else { bytes.replace("1021", "1022") })
+    expect anonymous().get("{old_address}/capture").status() == 503
+
+    copies = stored_copies()
+    refused = upload("K", sample)
+    expect refused.status() == 409 and refused.contains(unreadable_copy)
+    expect refused.body.contains("<a href=\"{old_address}\">{old_address}</a>")
+    expect listed_count() == 1 and stored_copies() == copies
+    for page in ["", "/links/zone-1", "/links/zone-1/frames", "/links/zone-1/gaps"] {
+      expect anonymous().get("{old_address}{page}").status() == 200
+    }
+
+    expect anonymous().post("{old_address}/delete", "", :form).status() == 303
+    address = replay_of("K", sample)
+    expect address != old_address and anonymous().get("{address}/capture").body == sample
+    expect replay_of("K", sample) == address
+  })
 }
