@@ -1315,3 +1315,67 @@ test "an upload whose stored copy can't be read gets 409, until that replay is d
     expect replay_of("K", sample) == address
   })
 }
+
+// A position counts around the file, so a small negative one is near its end.
+type Damage = unharmed | removed | flipped(at: i32) | cut(at: i32) | extended(u8)
+
+test "whatever became of the stored copy, an upload is accepted just when it downloads whole" (
+  damage: Damage,
+  is_long: Bool,
+) {
+  capture = "{sample}\n{"#".repeat(if is_long { 150_000 } else { 0 })}"
+  with_server(() => {
+    address = replay_of("K", capture)
+    damage_stored_copy(stored => {
+      var bytes = copy stored
+      match damage {
+        :unharmed => {}
+        :removed => return none
+        :flipped(at) => bytes[Int(at).floor_mod(stored.size)] ^= 1
+        :cut(at) => bytes.truncate(Int(at).floor_mod(stored.size))
+        :extended(byte) => bytes.push(byte)
+      }
+
+      bytes
+    })
+
+    reply = upload("K", capture)
+    download = anonymous().get("{address}/capture")
+    if download.end is :status(200) and download.body == capture {
+      expect reply.status() == 303 and reply.header("location") == address
+    } else {
+      expect reply.status() == 409 and reply.contains(unreadable_copy) and reply.contains(address)
+    }
+  })
+}
+
+test "whatever fails, an upload isn't told that a sound copy can't be read" {
+  with_server(() => {
+    address = replay_of("K", sample)
+    reply = simulate(() => upload("K", sample))
+    expect reply.end is not :status(409)
+    expect replay_of("K", sample) == address
+  })
+}
+
+test "uploads that race a deletion are never led to a damaged copy, or warned of a sound one" {
+  is_damaged = each(false, true)
+  with_server(() => {
+    old_address = replay_of("K", sample)
+    if is_damaged { damage_stored_copy(_ => none) }
+    replies = simulate(only: [], () => tasks.map_index(3, i => {
+      if i < 2 { upload("K", sample) } else { anonymous().post("{old_address}/delete", "", :form) }
+    }))
+
+    expect replies[2].status() == 303
+    for reply in replies[..2] {
+      if is_damaged and reply.status() == 409 {
+        expect reply.contains(old_address)
+      } else if reply.header("location") == old_address {
+        expect not is_damaged
+      } else {
+        expect anonymous().get("{reply.header("location")}/capture").body == sample
+      }
+    }
+  })
+}
