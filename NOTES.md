@@ -15,6 +15,7 @@ None.
 9. Every late or missing frame is in exactly one gap, and no other frame is in any.
 10. A frame stays queued only while the window has no room for it.
 11. No record in an accepted capture is hidden by a line ending.
+12. When an upload is accepted, its capture can be downloaded, byte for byte.
 
 ## Other rules
 - A capture is in the console's own text format (README.md). One in any other has to be converted first.
@@ -35,6 +36,7 @@ None.
 - A controller that restarts its numbering must be declared as a new link.
 - A capture with a bad line is refused whole, and the first such line is named.
 - Uploading the same bytes under the same kiln name leads to the replay that's already there, even if an older version of the console made it. To replay a capture afresh, delete it first.
+- If that replay's stored copy is missing or damaged, the upload gets 409 with the replay's address, and changes nothing. If reading the copy fails for another reason, which may pass, it gets 503, as a download does.
 - A capture may have 1,000 links. A link's name has up to 64 letters, digits, `-` or `_`, a payload up to 1,024 bytes without the blanks around it, a time up to 15 digits, and a kiln's name up to 100 characters.
 - There may be 100,000 stored captures, which may add up to 1 GiB. An upload that doesn't fit gets 403, and a deletion frees its capture's room at once.
 - That quota doesn't count replays, which can take 20 times their capture's size on disk, and 200 KB of memory for 1,000 links. If the machine fills first, uploads get 507.

@@ -105,5 +105,6 @@ The proofs cover calls that return. They don't rule out a panic, or a request th
 - The pages, with their totals, each step's count and meter, and the links between them, the timeline and the spreadsheets.
 - That the sample's spreadsheets are byte for byte what earlier versions gave. That a data folder from before `window` lines still opens and shows the same was tried by hand.
 - The frames and gaps of generated noisy links, against slow models.
+- That uploading a capture again is accepted only if its stored copy still downloads whole, with generated damage to that copy.
 - Uploads and deletions through crashes and disk faults, requests that race, the limits on what's stored, and the 429 for an upload that waits too long.
 - On the built server: the largest capture through every route, its upload with a `window` line, a deletion during a download, and the 1 GiB quota, with its being freed by a deletion. test/quota.sh needs that much free disk.

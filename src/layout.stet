@@ -30,5 +30,7 @@ expect time(Moment.from_ms(90_061_500)) == "1970-01-02 01:01:01 UTC"
 
 // The callers are people with browsers, so a failure is a page too.
 pub fn error_page(_: Request, failure: error.Error) -> Response {
-  respond("That didn't work", "<p class='anomaly'>{failure.public_message()}</p>", failure.status)
+  refusal(failure.status, "<p class='anomaly'>{failure.public_message()}</p>")
 }
+
+pub fn refusal(status: u16, why: Html) -> Response { respond("That didn't work", why, status) }

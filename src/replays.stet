@@ -1,9 +1,12 @@
 // The routes for uploaded captures and their replays.
+import codec
 import error
 import markup
 import multipart
+import sha256
 import unicode
 import server/attachments
+import server/blobs
 import server/http { Anyone, NoLimit, Request, Response }
 import server/rules
 import server/slots
@@ -90,19 +93,22 @@ fn upload(_: Anyone<NoLimit>, request: Request, form: multipart.Form) -> Respons
   }
 
   // A replay takes many times its capture's size in memory, so large ones take turns.
-  id = slots.run_when_free_by_size("replays", file.content.size, max_capture_bytes, 20s, () => {
+  slots.run_when_free_by_size("replays", file.content.size, max_capture_bytes, 20s, () => {
     replay_and_save(request, kiln, file.content)
   }) else fail error.new(429, "Other captures are being replayed. Try again in a minute.")
-
-  http.redirect("/replays/{id}")
 }
 
-// Returns the replay's id.
-fn replay_and_save(request: Request, kiln: KilnName, contents: [u8]) -> Text {
+fn replay_and_save(request: Request, kiln: KilnName, contents: [u8]) -> Response {
   reports = request.compute(() => Frozen.of(report.of_capture(contents)))
+  if damaged_replay(request, kiln, contents) is some(damaged) {
+    return layout.refusal(409, """
+      <p class='anomaly'>This capture is already here, but its stored copy can't be read. Delete its replay, and upload it again.</p>
+      <p>Its replay is at <a href="/replays/{damaged}">/replays/{damaged}</a></p>
+      """)
+  }
 
   // With no accounts, every capture counts against one quota.
-  attachments.create_many(
+  id = attachments.create_many(
     rules.no_caller(),
     "console",
     database.upload_folder(),
@@ -116,6 +122,27 @@ fn replay_and_save(request: Request, kiln: KilnName, contents: [u8]) -> Text {
       code: "over_quota",
     )
   }
+
+  http.redirect("/replays/{id}")
+}
+
+// Returns the id of the kiln's replay of this capture, if its stored copy is missing or damaged.
+fn damaged_replay(request: Request, kiln: KilnName, contents: [u8]) -> Text? {
+  sum = request.compute(() => codec.hex(sha256.sha256(contents)))
+  (id, replay) =
+    try database.read(request, state => state.replays.find(it => it.upload, (kiln, sum)))
+
+  // Reading the copy checks it, as a download does.
+  blob = replay.capture.blob
+  blobs.read(database.upload_folder(), blob, 0, blob.size, _ => {}) catch error.Error {
+    cause: :missing | :damaged,
+    ..,
+  } {
+    // It may be missing because the replay has just been deleted.
+    if database.read(request, state => state.replays.has(id)) { return id }
+  }
+
+  none
 }
 
 fn show(_: Anyone, request: Request, id: Str) -> Response {
