@@ -101,8 +101,15 @@ expect "its last page" 200 "$(status "$replay/links/a?page=$(((steps + 200) / 20
 grep -q "id=\"step-$((steps + 1))\"" reply || fail "its last step is missing"
 grep -q "127 of 127" reply || fail "its last page doesn't have the new size"
 
-echo >>capture.txt
-expect "one byte more" 413 "$(status -F kiln=K1 -F capture=@capture.txt "$URL/replays")"
+# A capture that's too large is told the limit, whether or not its request declares a length.
+for size in $((16 * 1024 * 1024 + 1)) 19000000 40000000; do
+  cat capture.txt capture.txt capture.txt | head -c $size >over.txt
+  for header in 'Expect:' 'Expect: 100-continue' 'Transfer-Encoding: chunked'; do
+    expect "$size bytes, with $header" 413 \
+      "$(status -H "$header" -F kiln=K1 -F capture=@over.txt "$URL/replays")"
+    grep -qF "A capture may have 16 MiB at most." reply || fail "$size bytes aren't told the limit"
+  done
+done
 
 kill $server
 wait $server
