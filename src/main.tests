@@ -1379,3 +1379,32 @@ test "uploads that race a deletion are never led to a damaged copy, or warned of
     }
   })
 }
+
+// Sends only the head of a request, which is enough for it to be refused by its length.
+fn declare_body(path: Str, length: Int) -> Reply {
+  head = "POST {path} HTTP/1.1\r\nhost: localhost\r\ncontent-length: {length}\r\n"
+  scenarios.write(path, "{head}content-type: multipart/form-data; boundary=b\r\n\r\n", 1s)[0]
+}
+
+// A shorter request is read before it's refused, and test/largest.sh tries that.
+type LongRequest = Int where (16 << 20) + 65_536 < it <= 1 << 50
+
+test "an upload is told the limit however large it is" (length: LongRequest) {
+  with_server(() => {
+    refused = declare_body("/replays", length)
+    expect refused.status() == 413
+    expect between(refused.body, "<p class='anomaly'>", "</p>")
+      == ["A capture may have 16 MiB at most."]
+  })
+}
+
+test "what's too large for another reason isn't blamed on a capture" {
+  with_server(() => {
+    for refused in [
+      declare_body("{replay_of("K1", sample)}/delete", 20_000_000),
+      post_form(List.filled(1_001, multipart.Part.field("note", "x"))),
+    ] {
+      expect refused.status() == 413 and not refused.contains("16 MiB")
+    }
+  })
+}
