@@ -37,7 +37,7 @@ Both views are worked out from a link's stored steps at each request. On the den
 
 ## Captures
 
-A capture is UTF-8 text of up to 16 MiB. Blank lines and those that start with `#` are skipped. Lines end with LF or CR LF, and a CR at either end of a line is ignored. If a line, even a comment, has a CR with something other than blanks and CRs both before and after it, the capture is refused.
+A capture is UTF-8 text of up to 16 MiB, and a larger one gets 413. Blank lines and those that start with `#` are skipped. Lines end with LF or CR LF, and a CR at either end of a line is ignored. If a line, even a comment, has a CR with something other than blanks and CRs both before and after it, the capture is refused.
 
     link zone-1 window=4 timeout=300 first=253
     0 zone-1 send T=1021
@@ -107,4 +107,4 @@ The proofs cover calls that return. They don't rule out a panic, or a request th
 - The frames and gaps of generated noisy links, against slow models.
 - That uploading a capture again is accepted only if its stored copy still downloads whole, with generated damage to that copy.
 - Uploads and deletions through crashes and disk faults, requests that race, the limits on what's stored, and the 429 for an upload that waits too long.
-- On the built server: the largest capture through every route, its upload with a `window` line, a deletion during a download, and the 1 GiB quota, with its being freed by a deletion. test/quota.sh needs that much free disk.
+- On the built server: the largest capture through every route, its upload with a `window` line, captures that are too large, a deletion during a download, and the 1 GiB quota, with its being freed by a deletion. test/quota.sh needs that much free disk.

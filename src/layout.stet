@@ -1,7 +1,7 @@
 // What every page has in common.
 import error
 import markup
-import server/http { Request, Response }
+import server/http { Response }
 import server/page
 
 const style: Html = embed "style.html"
@@ -29,7 +29,7 @@ pub fn time(moment: Moment) -> Text { "{moment.text()[..19].replace("T", " ")} U
 expect time(Moment.from_ms(90_061_500)) == "1970-01-02 01:01:01 UTC"
 
 // The callers are people with browsers, so a failure is a page too.
-pub fn error_page(_: Request, failure: error.Error) -> Response {
+pub fn error_page(failure: error.Error) -> Response {
   refusal(failure.status, "<p class='anomaly'>{failure.public_message()}</p>")
 }
 

@@ -44,7 +44,7 @@ fn serve(quota: attachments.Options) {
         port,
         http_config,
         auth.no_sign_in,
-        layout.error_page,
+        (request, failure) => layout.error_page(replays.reworded(request, failure)),
         add_routes,
         store: database.upkeep(),
       )

@@ -84,13 +84,22 @@ fn anomaly_cell(count: Int) -> Html {
   if count == 0 { "<td>0</td>" } else { "<td class='anomaly'>{count.with_commas()}</td>" }
 }
 
+fn too_large() -> error.Error {
+  error.new(413, "A capture may have {max_capture_mib} MiB at most.")
+}
+
+// The server library may refuse an upload before `upload` sees it. This gives such a refusal the
+// answer that `upload` would, and returns any other failure as it is.
+pub fn reworded(request: Request, failure: error.Error) -> error.Error {
+  if not (request.method == "POST" and request.route() == "/replays") { return failure }
+  if failure.status == 413 and failure.cause is :request_check { too_large() } else { failure }
+}
+
 fn upload(_: Anyone<NoLimit>, request: Request, form: multipart.Form) -> Response {
   kiln = KilnName.of(unicode.trim(form.fields.get("kiln") else ""))
     else fail error.bad_request("The kiln's name must have 1 to {max_kiln_name_size} characters.")
   file = form.file("capture") else fail error.bad_request("Choose a capture to upload.")
-  if file.content.size > max_capture_bytes {
-    fail error.new(413, "A capture may have {max_capture_mib} MiB at most.")
-  }
+  if file.content.size > max_capture_bytes { fail too_large() }
 
   // A replay takes many times its capture's size in memory, so large ones take turns.
   slots.run_when_free_by_size("replays", file.content.size, max_capture_bytes, 20s, () => {
