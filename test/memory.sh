@@ -1,0 +1,54 @@
+#!/bin/sh
+# Fills the built server's memory with replays. An upload that doesn't fit has to get 507.
+set -e
+
+start() {
+  STET_MEMORY=$1 DATA=data-$1 "$PROGRAM" >server.log 2>&1 &
+  server=$!
+  for _ in $(seq 300); do
+    if curl -sf -o /dev/null "$URL/healthz"; then return; fi
+    sleep 0.1
+  done
+  fail "the server didn't start"
+}
+
+fail() {
+  echo "$1" >&2
+  tail -20 server.log >&2
+  exit 1
+}
+
+expect() { [ "$2" = "$3" ] || fail "$1: expected $2, got $3"; }
+
+# Prints the status of an upload for kiln $1 of the file $2.
+upload() { curl -s -o /dev/null -w '%{http_code}' -F "kiln=$1" -F "capture=@$2" "$URL/replays"; }
+
+# Uploads up to $2 captures of 1,000 links, for kilns that begin with $1, and stops at the first
+# that's refused. Prints the last one's status.
+fill() {
+  for i in $(seq "$2"); do
+    printf '%s\n' next "url $URL/replays" "form kiln=$1-$i" 'form capture=@links.txt' \
+      silent fail 'output /dev/null' 'write-out "%{http_code}\n"'
+  done | sed 1d | curl --fail-early -K - | tail -1
+}
+
+# Prints 1 if kiln $1 is among the newest in the list, and 0 if it isn't.
+listed() { curl -sf -o list "$URL/" && grep -c ">$1</a>" list; }
+
+# A replay of 1,000 links stays in memory, and one of many frames needs it while it's being made.
+seq 1000 | sed 's/.*/link l& window=1 timeout=1/' >links.txt
+awk 'BEGIN {
+  print "link a window=1 timeout=10"
+  for (i = 0; i < 1864132; i++) print "0 a send"
+  print ""
+}' >frames.txt
+expect "the large capture's size" $((16 * 1024 * 1024)) "$(wc -c <frames.txt)"
+
+trap 'kill -9 $server 2>/dev/null || true' EXIT
+start 256M
+expect "the small upload that doesn't fit" 507 "$(fill K 2000)"
+expect "a large upload after it" 507 "$(upload large frames.txt)"
+expect "its rows in the list" 0 "$(listed large)"
+
+kill $server
+wait $server
