@@ -44,11 +44,47 @@ awk 'BEGIN {
 }' >frames.txt
 expect "the large capture's size" $((16 * 1024 * 1024)) "$(wc -c <frames.txt)"
 
-trap 'kill -9 $server 2>/dev/null || true' EXIT
-start 256M
-expect "the small upload that doesn't fit" 507 "$(fill K 2000)"
-expect "a large upload after it" 507 "$(upload large frames.txt)"
-expect "its rows in the list" 0 "$(listed large)"
+# Between them, these run out of memory while they arrive, while their form is read, while they're
+# replayed and while they're saved.
+for kib in 256 1024 2048 4096 8192; do head -n $((kib * 1024 / 9)) frames.txt >$kib.txt; done
+{ head -1 frames.txt; tr '\0' '#' </dev/zero; } | head -c $((16 * 1024 * 1024)) >comment.txt
+captures="256.txt 1024.txt 2048.txt 4096.txt 8192.txt frames.txt comment.txt"
 
-kill $server
-wait $server
+# Checks that an upload for kiln $1, whose status was $2, is either saved or refused for room.
+saved_or_refused() {
+  case "$2 $(listed "$1")" in
+    "303 1" | "507 0") ;;
+    *) fail "the upload for $1 got $2, and has $(listed "$1") rows in the list" ;;
+  esac
+}
+
+trap 'kill -9 $server 2>/dev/null || true' EXIT
+
+# With the lower limit, there's never room to receive the largest capture.
+for mib in 256 64; do
+  start ${mib}M
+
+  # Each round takes a fifth of the memory.
+  answer=303
+  for round in $(seq 8); do
+    for capture in $captures; do
+      kiln=${mib}M-$round-$capture
+      saved_or_refused "$kiln" "$(upload "$kiln" "$capture")"
+    done
+
+    [ "$answer" = 303 ] || break
+    answer=$(fill "K$round" "$mib")
+  done
+
+  expect "the small upload that doesn't fit" 507 "$answer"
+  expect "a large upload after it" 507 "$(upload large frames.txt)"
+  expect "its rows in the list" 0 "$(listed large)"
+
+  # What was refused isn't found in the store later.
+  kill -9 $server
+  wait $server || true
+  start ${mib}M
+  expect "its rows after a restart" 0 "$(listed large)"
+  kill $server
+  wait $server
+done
