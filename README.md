@@ -13,7 +13,7 @@ Open http://127.0.0.1:8080 and upload a capture, or:
     curl "$replay/links/zone-1/events.csv"
     curl "$replay/links/zone-1/gaps.csv?late=150"
 
-`HOST`, `PORT` and `DATA` set the address and the data folder, and `HOSTS` lists the names that the server answers to. **Nobody signs in,** so keep it on a private network. The densest captures need 3 GB of memory, and about 350 MB of disk each.
+`HOST`, `PORT` and `DATA` set the address and the data folder, and `HOSTS` lists the names that the server answers to. **Nobody signs in,** so keep it on a private network. The densest captures need 3 GB of memory, and about 350 MB of disk each. `STET_MEMORY=3G` sets the memory limit, and an upload that doesn't fit gets 507.
 
 | Route | What it does |
 |-|-|
@@ -107,4 +107,4 @@ The proofs cover calls that return. They don't rule out a panic, or a request th
 - The frames and gaps of generated noisy links, against slow models.
 - That uploading a capture again is accepted only if its stored copy still downloads whole, with generated damage to that copy.
 - Uploads and deletions through crashes and disk faults, requests that race, the limits on what's stored, and the 429 for an upload that waits too long.
-- On the built server: the largest capture through every route, its upload with a `window` line, captures that are too large, a deletion during a download, and the 1 GiB quota, with its being freed by a deletion. test/quota.sh needs that much free disk.
+- On the built server: the largest capture through every route, its upload with a `window` line, captures that are too large, a deletion during a download, uploads of all sizes as memory fills, and the 1 GiB quota, with its being freed by a deletion. test/quota.sh needs that much free disk.

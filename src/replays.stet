@@ -4,6 +4,7 @@ import error
 import markup
 import multipart
 import sha256
+import tasks
 import unicode
 import server/attachments
 import server/blobs
@@ -18,13 +19,15 @@ import ./state { database, KilnName, Replay, max_kiln_name_size }
 const max_capture_mib = 16
 const max_capture_bytes = max_capture_mib << 20
 
+// An upload's body has a little more than the capture: the kiln's name and the form's own framing.
+const max_body_bytes = max_capture_bytes + 65_536
+
 pub fn add_routes(edit router: http.Router<()>) {
   router.read("GET /", list)
   router.read("GET /replays/:id", show)
   router.stream("GET /replays/:id/capture", download_capture)
 
-  // The body has a little more than the capture: the kiln's name and the form's own framing.
-  upload_limits = http.Options { max_body: max_capture_bytes + 65_536, memory: 1 << 30, cpu: 20s }
+  upload_limits = http.Options { max_body: max_body_bytes, memory: 1 << 30, cpu: 20s }
   router.with(upload_limits, group => group.write("POST /replays", upload))
   router.with(
     http.Options { memory: 1 << 30, cpu: 20s },
@@ -88,14 +91,44 @@ fn too_large() -> error.Error {
   error.new(413, "A capture may have {max_capture_mib} MiB at most.")
 }
 
-// The server library may refuse an upload before `upload` sees it. This gives such a refusal the
-// answer that `upload` would, and returns any other failure as it is.
-pub fn reworded(request: Request, failure: error.Error) -> error.Error {
-  if not (request.method == "POST" and request.route() == "/replays") { return failure }
-  if failure.status == 413 and failure.cause is :request_check { too_large() } else { failure }
+fn no_memory() -> error.Error {
+  failure = error.new(507, "there's no memory for an upload, so nothing was saved")
+  error.with_client_message(failure, "there's no room to save it")
 }
 
-fn upload(_: Anyone<NoLimit>, request: Request, form: multipart.Form) -> Response {
+// The server library may refuse an upload by itself. This gives such a refusal the answer that
+// `upload` would, and returns any other failure as it is.
+pub fn reworded(request: Request, failure: error.Error) -> error.Error {
+  if not (request.method == "POST" and request.route() == "/replays") { return failure }
+  if failure.status == 503 and failure.cause is :no_memory { return no_memory() }
+  if not (failure.status == 413 and failure.cause is :request_check) { return failure }
+
+  // Under a very low memory limit, the library takes less than the route allows.
+  length = request.header("content-length") catch _ { none }
+  if length?.to_int() is some(bytes) and bytes <= max_body_bytes {
+    no_memory()
+  } else {
+    too_large()
+  }
+}
+
+// If the request itself ran out of memory, its caller would be told that it may have been done. So
+// all of the work is in a task of its own, whose report says whether it had saved anything.
+fn upload(_: Anyone<NoLimit>, request: Request, form: http.Later<multipart.Form>) -> Response {
+  tasks.isolated(() => take_upload(request, form.read())) catch tasks.StopReport(stop) {
+    if stop.had_side_effect {
+      fail error.outcome_unknown("a save was stopped", :other, :app)
+    }
+
+    fail match stop.reason {
+      :memory => no_memory()
+      :panic | :cpu => error.new(500, "an upload was stopped: {stop.reason}")
+      :canceled | :shutdown => error.stopped("an upload was canceled")
+    }
+  }
+}
+
+fn take_upload(request: Request, form: multipart.Form) -> Response {
   kiln = KilnName.of(unicode.trim(form.fields.get("kiln") else ""))
     else fail error.bad_request("The kiln's name must have 1 to {max_kiln_name_size} characters.")
   file = form.file("capture") else fail error.bad_request("Choose a capture to upload.")

@@ -20,8 +20,8 @@ fail() {
 
 expect() { [ "$2" = "$3" ] || fail "$1: expected $2, got $3"; }
 
-# Prints the status of an upload for kiln $1 of the file $2.
-upload() { curl -s -o /dev/null -w '%{http_code}' -F "kiln=$1" -F "capture=@$2" "$URL/replays"; }
+# Prints the status of an upload for kiln $1 of the file $2, and keeps the reply.
+upload() { curl -s -o reply -w '%{http_code}' -F "kiln=$1" -F "capture=@$2" "$URL/replays"; }
 
 # Uploads up to $2 captures of 1,000 links, for kilns that begin with $1, and stops at the first
 # that's refused. Prints the last one's status.
@@ -53,7 +53,8 @@ captures="256.txt 1024.txt 2048.txt 4096.txt 8192.txt frames.txt comment.txt"
 # Checks that an upload for kiln $1, whose status was $2, is either saved or refused for room.
 saved_or_refused() {
   case "$2 $(listed "$1")" in
-    "303 1" | "507 0") ;;
+    "303 1") ;;
+    "507 0") grep -qE "no room to save it|memory is full" reply || fail "$1's 507 isn't explained" ;;
     *) fail "the upload for $1 got $2, and has $(listed "$1") rows in the list" ;;
   esac
 }
