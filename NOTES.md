@@ -40,7 +40,7 @@ None.
 - A capture may have 1,000 links. A link's name has up to 64 letters, digits, `-` or `_`, a payload up to 1,024 bytes without the blanks around it, a time up to 15 digits, and a kiln's name up to 100 characters.
 - There may be 100,000 stored captures, which may add up to 1 GiB. An upload that doesn't fit gets 403, and a deletion frees its capture's room at once.
 - That quota doesn't count replays, which can take 20 times their capture's size on disk, and 200 KB of memory for 1,000 links. If the machine fills first, uploads get 507.
-- An upload of any size that there isn't memory to receive, replay or save gets 507 and isn't stored, even while smaller ones still fit. That comes before what only reading it would show, such as a bad line, its being here already, or its being under 64 KiB too large. If memory ran out during the save, its file stays in the data folder until the next start.
+- An upload of any size that there isn't memory to receive, replay or save gets 507 and isn't stored, even while smaller ones still fit. It may get that even if it has a bad line, is already here, or is over the limit by less than 64 KiB, since only reading it would show those. If memory ran out during the save, its file stays in the data folder until the next start.
 - Large uploads take turns, and one that has waited 20 seconds gets 429.
 - In a spreadsheet, a payload that could run as a formula has a `'` before it. So does such a part after a comma or a semicolon, as in `a,'-b`. Any other is as it was written, even a code such as `0042` or `12E3`, which Excel will read as a number.
 - A spreadsheet has all of its rows, though Excel opens only 1,048,576 rows.

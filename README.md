@@ -107,4 +107,4 @@ The proofs cover calls that return. They don't rule out a panic, or a request th
 - The frames and gaps of generated noisy links, against slow models.
 - That uploading a capture again is accepted only if its stored copy still downloads whole, with generated damage to that copy.
 - Uploads and deletions through crashes and disk faults, requests that race, the limits on what's stored, and the 429 for an upload that waits too long.
-- On the built server: the largest capture through every route, its upload with a `window` line, captures that are too large, a deletion during a download, uploads of all sizes as memory fills, and the 1 GiB quota, with its being freed by a deletion. test/quota.sh needs that much free disk.
+- On the built server: the largest capture through every route, its upload with a `window` line, captures that are too large, a deletion during a download, uploads of up to 16 MiB as a low memory limit is reached, and the 1 GiB quota, with its being freed by a deletion. test/quota.sh needs that much free disk.

@@ -174,7 +174,8 @@ fn damaged_replay(request: Request, kiln: KilnName, contents: [u8]) -> Text? {
   (id, replay) =
     try database.read(request, state => state.replays.find(it => it.upload, (kiln, sum)))
 
-  // Reading the copy checks it, as a download does.
+  // Reading the copy checks it, as a download does. server/attachments can only send one, so this
+  // uses server/blobs, which it keeps its files with.
   blob = replay.capture.blob
   blobs.read(database.upload_folder(), blob, 0, blob.size, _ => {}) catch error.Error {
     cause: :missing | :damaged,
