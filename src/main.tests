@@ -1359,12 +1359,14 @@ test "whatever fails, an upload isn't told that a sound copy can't be read" {
 }
 
 test "uploads that race a deletion are never led to a damaged copy, or warned of a sound one" {
-  is_damaged = each(false, true)
+  (is_damaged, delay) = (each(false, true), each(0ms, 1ms, 100ms))
   with_server(() => {
     old_address = replay_of("K", sample)
     if is_damaged { damage_stored_copy(_ => none) }
     replies = simulate(only: [], () => tasks.map_index(3, i => {
-      if i < 2 { upload("K", sample) } else { anonymous().post("{old_address}/delete", "", :form) }
+      if i < 2 { return upload("K", sample) }
+      if delay > 0ms { wait(delay) }
+      anonymous().post("{old_address}/delete", "", :form)
     }))
 
     expect replies[2].status() == 303
