@@ -13,7 +13,7 @@ Open http://127.0.0.1:8080 and upload a capture, or:
     curl "$replay/links/zone-1/events.csv"
     curl "$replay/links/zone-1/gaps.csv?late=150"
 
-`HOST`, `PORT` and `DATA` set the address and the data folder, and `HOSTS` lists the names that the server answers to. **Nobody signs in,** so keep it on a private network. The densest captures need 3 GB of memory, and about 350 MB of disk each. `STET_MEMORY=3G` sets the memory limit, and an upload that doesn't fit gets 507.
+`HOST`, `PORT` and `DATA` set the address and the data folder, and `HOSTS` lists the names that the server answers to. **Nobody signs in,** so keep it on a private network. The densest captures need 3 GB of memory, and about 375 MB of disk each. `STET_MEMORY=3G` sets the memory limit, and an upload that doesn't fit gets 507.
 
 | Route | What it does |
 |-|-|
@@ -32,6 +32,10 @@ Open http://127.0.0.1:8080 and upload a capture, or:
 The frames and the gaps take `from` and `to`, which keep the frames offered in that span and the gaps that overlap it. The gaps also take `late`, the longest delay that's on time, which is the link's timeout if left out. All three are in milliseconds. On these pages, each time links to its step. NOTES.md defines the fates and the causes.
 
 **A capture that missed a `recv` line hides that link's later gaps.** It can't be told from a false acknowledgment, so the replay's receiver waits for that frame for good, and every later frame counts as missing. Whenever a link's first missing frame was released, each page of its frames and gaps says so above the table, and names the frame. The spreadsheets don't.
+
+**A link whose recording stops early is blamed for the silence.** Its timer runs until the last time in the whole capture, so a frame that was still unacknowledged goes on timing out. One mistyped time on another link does the same.
+
+**A deletion doesn't give the disk back at once.** With memory full, small replays may have to be deleted before a dense one can be.
 
 Both views are worked out from a link's stored steps at each request. On the densest captures a page takes about a second and 100 MB of memory, so with 3 GB, those past about 20 at once get 503.
 
