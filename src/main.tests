@@ -5,7 +5,7 @@ import multipart
 import sha256
 import tasks
 import server/rules
-import server/scenarios { Reply, anonymous, kill, power_loss, start, wait }
+import server/scenarios { Reply, TestClient, anonymous, kill, power_loss, start, wait }
 import server/slots
 import ./report
 
@@ -50,7 +50,95 @@ fn replay_of(kiln: Str, capture: Str) -> Text {
   reply.header("location")
 }
 
-fn listed_count() -> Int { anonymous().get("/").body.count(`href="/replays/`) }
+// Returns the address of a link, whose capture may be written with " / " between its lines.
+fn link_of(name: Str, capture: Str) -> Text {
+  "{replay_of("K1", capture.replace(" / ", "\n"))}/links/{name}"
+}
+
+fn delete(replay: Str, client: TestClient = anonymous()) -> Reply {
+  client.post("{replay}/delete", "", :form)
+}
+
+// Returns the HTML of a page that has to be there.
+fn page_at(address: Str) -> Text {
+  reply = anonymous().get(address)
+  expect reply.status() == 200
+  reply.body
+}
+
+fn listed_count() -> Int { page_at("/").count(`href="/replays/`) }
+
+// Returns the text between each `opening` and the next `closing`.
+fn between(text: Str, opening: Str, closing: Str) -> List<Text> {
+  text.split_text(opening).list()[1..].map(rest => copy rest.cut_text(closing).0)
+}
+
+// Returns the paragraphs that are shown in red, which are refusals and notices.
+fn messages(html: Str) -> List<Text> { between(html, "<p class='anomaly'>", "</p>") }
+
+// Returns the address that a page's link with this text leads to.
+fn target(address: Str, text: Str) -> Text? {
+  (before, after) = page_at(address).cut_text("\">{text}</a>")
+  if after is none { return none }
+  (try before.cut_last('"').1).replace("&amp;", "&")
+}
+
+// Returns the rows of a page's table, below its headings.
+fn table_rows(address: Str) -> List<Text> {
+  html = page_at(address)
+  rows = between(html, "<tr", "</tr>").filter(row => row.contains("<td"))
+  expect rows.is_empty() == html.contains("There's nothing to show")
+  rows.map(row => joined_cells(row, "td"))
+}
+
+fn table_headings(address: Str) -> Text { joined_cells(page_at(address), "th") }
+
+// A cell may have a comma in it, so rows of tables and spreadsheets are both joined with |.
+fn joined_cells(html: Str, tag: Str) -> Text {
+  between(html, "<{tag}", "</{tag}>").map(cell => without_tags(cell)).join("|")
+}
+
+fn without_tags(html: Str) -> Text {
+  html.split('<').map(piece => piece.cut('>').1 else piece).join("").trim()
+}
+
+table Sheet | header: Str {
+  events    | "step,time_ms,line,event,seq,frame,payload,window,unacknowledged,waiting,timeouts,retransmissions,anomaly,detail"
+  frames    | "frame,seq,payload,offered_ms,sent_ms,arrived_ms,passed_ms,released_ms,delay_ms,retransmissions,fate"
+  gaps      | "kind,first_frame,last_frame,frames,from_ms,to_ms,worst_delay_ms,cause"
+}
+
+// Downloads one of a link's spreadsheets, and checks its type, its name, its mark and its header.
+fn spreadsheet(link: Str, sheet: Sheet, query: Str = "") -> Text {
+  reply = anonymous().get("{link}/{sheet.name}.csv?{query}")
+  file_name = "{link.cut_last('/').1 else ""}-{sheet.name}.csv"
+  expect reply.status() == 200 and reply.header("content-type").starts_with("text/csv")
+  expect reply.header("content-disposition").starts_with("attachment; filename=\"{file_name}\"")
+  expect reply.body.starts_with("\u{feff}{sheet.header}\r\n")
+  reply.body
+}
+
+// Returns the rows of a spreadsheet, below its header.
+fn sheet_rows(link: Str, sheet: Sheet, query: Str = "") -> List<Text> {
+  text = spreadsheet(link, sheet, query)
+  csv.rows(text.trim_prefix("\u{feff}"), ',')[1..].map(cells => cells.join("|"))
+}
+
+// These two return a view's rows, after checking that its pages and its spreadsheet agree.
+fn frame_rows(link: Str, query: Str = "") -> List<Text> { agreed_rows(link, :frames, query) }
+fn gap_rows(link: Str, query: Str = "") -> List<Text> { agreed_rows(link, :gaps, query) }
+
+fn agreed_rows(link: Str, sheet: Sheet, query: Str) -> List<Text> {
+  var rows = List<Text>(), next: Text? = "{link}/{sheet.name}?{query}"
+  while next is some(address) {
+    expect rows.size % 200 == 0
+    rows.append(table_rows(address))
+    next = target(address, "Next")
+  }
+
+  expect rows == sheet_rows(link, sheet, query)
+  rows
+}
 
 test "a new console has no captures" {
   with_server(() => {
@@ -71,7 +159,7 @@ test "a replay and its capture outlast a power failure" {
     power_loss()
     start([])
     expect anonymous().get("/").contains(address)
-    shown = anonymous().get(address).body
+    shown = page_at(address)
     expect shown.contains("<h1>Kiln &lt;3&gt;</h1>") and shown.contains("flue")
     expect shown.contains(
       "<td>2</td><td>3</td><td>3</td><td>2</td><td>1</td><td>2</td><td class='anomaly'>1</td>"
@@ -96,7 +184,7 @@ test "a kiln's name may have 100 characters, without the blanks around it" {
   with_server(() => {
     name = "窯".repeat(100)
     address = replay_of(" {name} ", sample)
-    expect anonymous().get(address).body.contains("<h1>{name}</h1>")
+    expect page_at(address).contains("<h1>{name}</h1>")
     expect replay_of(name, sample) == address
     expect post_form([:file("capture", "capture.txt", "text/plain", sample.bytes)]).status() == 400
   })
@@ -105,11 +193,11 @@ test "a kiln's name may have 100 characters, without the blanks around it" {
 test "a kiln's second capture gets a replay of its own, and leaves the first as it was" {
   with_server(() => {
     first = replay_of("K1", sample)
-    sheet = sheet_rows("{first}/links/zone-1")
+    sheet = sheet_rows("{first}/links/zone-1", :events)
     longer = "{sample}\n140 zone-1 ack 1"
     second = replay_of("K1", longer)
-    expect sheet_rows("{first}/links/zone-1") == sheet
-    expect sheet_rows("{second}/links/zone-1").size == sheet.size + 1
+    expect sheet_rows("{first}/links/zone-1", :events) == sheet
+    expect sheet_rows("{second}/links/zone-1", :events).size == sheet.size + 1
     expect anonymous().get("{first}/capture").body == sample
     expect anonymous().get("{second}/capture").body == longer
   })
@@ -134,14 +222,14 @@ test "whatever fails, an upload that was answered is kept, and a retry saves it 
     address = replay_of("K1", sample)
     expect listed_count() == 1
     expect anonymous().get("{address}/capture").body == sample
-    expect sheet_rows("{address}/links/zone-1").size == 11
+    expect sheet_rows("{address}/links/zone-1", :events).size == 10
   })
 }
 
 test "whatever fails, a deletion takes all of a replay or none of it" {
   with_server(() => {
     address = replay_of("K1", sample)
-    reply = simulate(() => anonymous().post("{address}/delete", "", :form))
+    reply = simulate(() => delete(address))
     paths = ["", "/capture", "/links/zone-1", "/links/flue/events.csv"]
     statuses = paths.map(path => anonymous().get("{address}{path}").status())
     is_kept = listed_count() == 1
@@ -155,7 +243,7 @@ test "an upload past the limit on the number of captures is told to delete some"
     for kiln in ["K1", "K2"] { _ = replay_of(kiln, sample) }
     refused = upload("K3", sample)
     expect listed_count() == 2
-    expect between(refused.body, "<p class='anomaly'>", "</p>")
+    expect messages(refused.body)
       == ["There&#39;s no room for this capture. Delete some others first."]
     expect refused.status() == 403
   })
@@ -185,7 +273,7 @@ test "whichever limit is reached, an upload is saved if it fits, or told to dele
           expect refused.contains("Delete some others first.") and refused.status() == 403
         }
         :remove(kiln) => if saved.swap_remove(kiln) is some(address) {
-          expect anonymous().post("{address}/delete", "", :form).status() == 303
+          expect delete(address).status() == 303
         }
       }
 
@@ -198,8 +286,7 @@ test "an upload to a full disk is refused in words, and is saved once there's ro
   with_server(() => {
     scenarios.set_disk_fault(:full)
     refused = upload("K1", sample)
-    expect between(refused.body, "<p class='anomaly'>", "</p>")
-      == ["there&#39;s no room to save it"]
+    expect messages(refused.body) == ["there&#39;s no room to save it"]
     expect refused.status() == 507 and listed_count() == 0
 
     scenarios.set_disk_fault(:ok)
@@ -246,31 +333,18 @@ test "an upload whose turn comes in time is saved" with slots.Slots = slots.Slot
 test "the list has the newest first, and leads on to older ones" {
   with_server(() => {
     addresses = List.filled_by(51, i => replay_of("K{i}", sample))
-    newest = anonymous().get("/").body
+    newest = page_at("/")
     expect newest.contains(addresses[50]) and not newest.contains(addresses[0])
     older = newest.cut_text("<nav><a href='").1?.cut('\'').0 else panic("there's no link")
     expect anonymous().get(older).contains(addresses[0])
   })
 }
 
-// Returns the cells of each step on a link's page, with | between them and no tags.
-fn shown_steps(address: Str) -> List<Text> {
-  body = anonymous().get(address).body
-  body.split_text(`<tr id="step-`).list()[1..].map(row => {
-    cells = row.cut_text("</tr>").0.split_text("<td>").list()[1..]
-    cells.map(cell => without_tags(cell)).join("|")
-  })
-}
-
-fn without_tags(html: Str) -> Text {
-  html.split('<').map(piece => piece.cut('>').1 else piece).join("").trim()
-}
-
 test "a link's page shows the window at each step, with timeouts and anomalies" {
   with_server(() => {
     address = replay_of("K1", sample)
     expect anonymous().get(address).contains("{address}/links/zone-1")
-    expect shown_steps("{address}/links/zone-1") == [
+    expect table_rows("{address}/links/zone-1") == [
       "1|0|3|sent|255|0|255|1 of 2|0|1021 °C",
       "2|10|4|sent|0|1|255 to 0|2 of 2|0|&lt;b&gt;1024&lt;/b&gt;",
       "3|20|5|queued|1|2|255 to 0|2 of 2|1|=1+1 The window is full.",
@@ -282,8 +356,8 @@ test "a link's page shows the window at each step, with timeouts and anomalies" 
       "9|130|9|ack|0|1|empty|0 of 2|1|",
       "10|130|9|sent|1|2|1|1 of 2|0|=1+1",
     ]
-    expect anonymous().get("{address}/links/zone-1").body.contains(`id="step-8" class="anomaly"`)
-    expect anonymous().get("{address}/links/zone-1").body.count(`<a href="#step-`) == 10
+    expect page_at("{address}/links/zone-1").contains(`id="step-8" class="anomaly"`)
+    expect page_at("{address}/links/zone-1").count(`<a href="#step-`) == 10
     expect anonymous().get("{address}/links/flue").contains("no traffic on this link")
     for missing in ["zone", "zone-1?page=0", "zone-1?page=2"] {
       expect anonymous().get("{address}/links/{missing}").status() == 404
@@ -299,27 +373,15 @@ fn long_capture() -> Text {
 test "a long link's pages have every step, and lead to its anomalies and timeouts" {
   with_server(() => {
     address = "{replay_of("K1", long_capture())}/links/a"
-    rows = [1, 2, 3].flat_map(page => shown_steps("{address}?page={page}"))
+    rows = [1, 2, 3].flat_map(page => table_rows("{address}?page={page}"))
     expect rows.map(row => row.cut('|').0.to_int()) == List.filled_by(452, i => some(i + 1))
 
-    first = anonymous().get(address).body
+    first = page_at(address)
     expect first.contains("?page=2'>Next") and not first.contains("Previous")
     expect first.contains("?page=3'>Later anomalies") and first.contains("?page=3'>Later timeouts")
-    last = anonymous().get("{address}?page=3").body
+    last = page_at("{address}?page=3")
     expect last.contains("?page=2'>Previous") and not last.contains("Next")
     expect not last.contains("Earlier") and not last.contains("Later")
-  })
-}
-
-// Returns the text between each `opening` and the next `closing`.
-fn between(text: Str, opening: Str, closing: Str) -> List<Text> {
-  text.split_text(opening).list()[1..].map(rest => copy rest.cut_text(closing).0)
-}
-
-// Returns the rows of a page's table, headings included, with | between the cells and no tags.
-fn table_rows(address: Str) -> List<Text> {
-  between(anonymous().get(address).body, "<tr>", "</tr>").map(row => {
-    without_tags(row.replace("\n", "").replace("</th>", "|").replace("</td>", "|"))
   })
 }
 
@@ -340,16 +402,14 @@ test "each total is shown under its own name" {
 
   with_server(() => {
     address = replay_of("K1", capture)
-    expect table_rows("/")[0] == "Kiln|Uploaded|Links|Anomalies|"
-    expect table_rows("/")[1].starts_with("K1|2027-03-01 09:00:")
-    expect table_rows("/")[1].ends_with(" UTC|2|16|")
-    expect table_rows(address) == [
-      "Link|Window size|Frames|Sent|Passed on|Timeouts|Retransmissions|Anomalies|Views|",
-      "a|6|12|8|3|7|42|5|Frames Gaps|",
-      "b|9|0|0|0|0|0|11|Frames Gaps|",
-    ]
+    expect table_headings("/") == "Kiln|Uploaded|Links|Anomalies"
+    expect table_rows("/")[0].starts_with("K1|2027-03-01 09:00:")
+    expect table_rows("/")[0].ends_with(" UTC|2|16")
+    expect table_headings(address)
+      == "Link|Window size|Frames|Sent|Passed on|Timeouts|Retransmissions|Anomalies|Views"
+    expect table_rows(address) == ["a|6|12|8|3|7|42|5|Frames Gaps", "b|9|0|0|0|0|0|11|Frames Gaps"]
 
-    overview = between(anonymous().get("{address}/links/a").body, "<p>", "</p>")[0]
+    overview = between(page_at("{address}/links/a"), "<p>", "</p>")[0]
     expect overview.lines() == [
       "Window size 6, timeout 100 ms.",
       "The receiver passed on 3 of 12 frames,",
@@ -379,7 +439,7 @@ test "each page leads to the nearest anomalies and timeouts on either side of it
   with_server(() => {
     address = "{replay_of("K1", seven_pages())}/links/a"
     offered = List.filled_by(7, i => {
-      body = anonymous().get("{address}?page={i + 1}").body
+      body = page_at("{address}?page={i + 1}")
       [above, below] = between(body, "<nav><span>", "</nav>") else panic("there are two of them")
       expect above == below and above.starts_with("Page {i + 1} of 7<")
       between(above, "<a href='?page=", "</a>").map(link => link.replace("'>", " ")).join(", ")
@@ -401,12 +461,12 @@ test "on every page, each column of the timeline names its step and leads to its
   with_server(() => {
     address = "{replay_of("K1", long_capture())}/links/a"
     for (page, first, count) in [(1, 1, 200), (2, 201, 200), (3, 401, 52)] {
-      body = anonymous().get("{address}?page={page}").body
+      body = page_at("{address}?page={page}")
       numbers = List.filled_by(count, i => "{first + i}")
       expect between(body, `<tr id="step-`, `"`) == numbers
       expect between(body, `<a href="#step-`, `"`) == numbers
 
-      rows = shown_steps("{address}?page={page}").map(row => {
+      rows = table_rows("{address}?page={page}").map(row => {
         cells = row.split('|').list()
         "{cells[0]}, {cells[1]} ms: {cells[3]}"
       })
@@ -416,19 +476,11 @@ test "on every page, each column of the timeline names its step and leads to its
   })
 }
 
-// Returns the rows of a link's spreadsheet, with | between the cells.
-fn sheet_rows(link_address: Str) -> List<Text> {
-  reply = anonymous().get("{link_address}/events.csv")
-  expect reply.status() == 200 and reply.header("content-type").starts_with("text/csv")
-  csv.rows(reply.body.trim_prefix("\u{feff}"), ',').map(cells => cells.join("|"))
-}
-
 test "a link's events download as a spreadsheet, in which no payload is a formula" {
   with_server(() => {
     address = replay_of("K1", sample)
     expect anonymous().get("{address}/links/zone-1").contains("{address}/links/zone-1/events.csv")
-    expect sheet_rows("{address}/links/zone-1") == [
-      "step|time_ms|line|event|seq|frame|payload|window|unacknowledged|waiting|timeouts|retransmissions|anomaly|detail",
+    expect sheet_rows("{address}/links/zone-1", :events) == [
       "1|0|3|sent|255|0|1021 °C|255|1|0|0|0|no|",
       "2|10|4|sent|0|1|<b>1024</b>|255 to 0|2|0|0|0|no|",
       "3|20|5|queued|1|2|'=1+1|255 to 0|2|1|0|0|no|The window is full.",
@@ -440,7 +492,7 @@ test "a link's events download as a spreadsheet, in which no payload is a formul
       "9|130|9|ack|0|1||empty|0|1|0|0|no|",
       "10|130|9|sent|1|2|'=1+1|1|1|0|0|0|no|",
     ]
-    expect sheet_rows("{address}/links/flue").size == 1
+    expect sheet_rows("{address}/links/flue", :events).is_empty()
     expect anonymous().get("{address}/links/zone/events.csv").status() == 404
   })
 }
@@ -449,18 +501,15 @@ test "a spreadsheet is a named download in UTF-8, with a run of timeouts counted
   with_server(() => {
     capture = "link a window=3 timeout=10\n0 a send\n0 a send\n45 a recv 0"
     address = "{replay_of("K1", capture)}/links/a"
-    reply = anonymous().get("{address}/events.csv")
-    expect reply.header("content-disposition").starts_with(`attachment; filename="a-events.csv"`)
-    expect reply.body.starts_with("\u{feff}step,")
-    expect sheet_rows(address)[3].starts_with("3|10||timeout||||0 to 1|2|0|4|8|no|")
+    expect sheet_rows(address, :events)[2].starts_with("3|10||timeout||||0 to 1|2|0|4|8|no|")
   })
 }
 
 test "the pages and the spreadsheet have each step's own event, across page breaks" {
   with_server(() => {
     address = "{replay_of("K1", seven_pages())}/links/a"
-    on_pages = List.filled_by(7, i => shown_steps("{address}?page={i + 1}")).flat_map(rows => rows)
-    in_sheet = sheet_rows(address)[1..]
+    on_pages = List.filled_by(7, i => table_rows("{address}?page={i + 1}")).flat_map(rows => rows)
+    in_sheet = sheet_rows(address, :events)
     expect on_pages.size == 1_400 and in_sheet.size == 1_400
     for index, shown in on_pages {
       step = index + 1
@@ -479,8 +528,8 @@ test "the pages and the spreadsheet have each step's own event, across page brea
 test "engineers who download a long link at once each get every step of it, and no other's" {
   with_server(() => {
     address = replay_of("K1", "{long_capture()}\nlink ab window=1 timeout=9\n1 ab send y")
-    for rows in tasks.map_index(6, _ => sheet_rows("{address}/links/a")) {
-      expect rows[1..].map(row => row.cut('|').0.to_int()) == List.filled_by(452, i => some(i + 1))
+    for rows in tasks.map_index(6, _ => sheet_rows("{address}/links/a", :events)) {
+      expect rows.map(row => row.cut('|').0.to_int()) == List.filled_by(452, i => some(i + 1))
     }
   })
 }
@@ -488,8 +537,8 @@ test "engineers who download a long link at once each get every step of it, and 
 test "deleting a replay takes its pages and capture, and leaves another kiln's copy" {
   with_server(() => {
     (gone, kept) = (replay_of("K1", sample), replay_of("K2", sample))
-    expect anonymous().post("{gone}/delete", "", :form).status() == 303
-    expect anonymous().post("{gone}/delete", "", :form).status() == 404
+    expect delete(gone).status() == 303
+    expect delete(gone).status() == 404
     wait(1h)
     for path in ["", "/capture", "/links/zone-1", "/links/zone-1/events.csv"] {
       expect anonymous().get("{gone}{path}").status() == 404
@@ -501,8 +550,7 @@ test "deleting a replay takes its pages and capture, and leaves another kiln's c
 test "another site's form can't delete a replay" {
   with_server(() => {
     address = replay_of("K1", sample)
-    forged =
-      anonymous().with_header("sec-fetch-site", "cross-site").post("{address}/delete", "", :form)
+    forged = delete(address, anonymous().with_header("sec-fetch-site", "cross-site"))
     expect forged.status() == 403 and listed_count() == 1
   })
 }
@@ -512,11 +560,7 @@ test "a download that races a deletion is whole, or isn't found" {
     address = replay_of("K1", long_capture())
     whole = anonymous().get("{address}/links/a/events.csv").body
     replies = simulate(only: [], () => tasks.map_index(2, i => {
-      if i == 0 {
-        anonymous().get("{address}/links/a/events.csv")
-      } else {
-        anonymous().post("{address}/delete", "", :form)
-      }
+      if i == 0 { anonymous().get("{address}/links/a/events.csv") } else { delete(address) }
     }))
 
     expect replies[0].status() == 404 or replies[0].body == whole
@@ -525,11 +569,6 @@ test "a download that races a deletion is whole, or isn't found" {
 }
 
 const kiln_3: Str = embed "../samples/kiln-3.txt"
-
-// Returns the address of a link, whose capture is written with " / " between its lines.
-fn link_of(name: Str, capture: Str) -> Text {
-  "{replay_of("K1", capture.replace(" / ", "\n"))}/links/{name}"
-}
 
 const every_fate = "link a window=2 timeout=100 first=255 / 0 a send p / 10 a send q / 20 a ack 255 / 30 a recv 0 / 40 a send r / 50 a recv 1 / 60 a ack 1 / 70 a send s / 80 a send t / 90 a send u / 95 a recv 4 / 380 a ack 1"
 
@@ -547,68 +586,25 @@ fn one_lost() -> Text {
   capture
 }
 
-// Returns the rows of a view's spreadsheet, after checking its header.
-fn downloaded(link: Str, view: Str, header: Str, query: Str) -> List<Text> {
-  reply = anonymous().get("{link}/{view}.csv?{query}")
-  expect reply.status() == 200 and reply.header("content-type").starts_with("text/csv")
-  expect reply.header("content-disposition").contains("{link.cut_last('/').1 else ""}-{view}.csv")
-  expect reply.body.starts_with("\u{feff}{header}\r\n")
-  csv.rows(reply.body.trim_prefix("\u{feff}"), ',')[1..].map(cells => cells.join(","))
-}
-
 const views: List<Text> = ["frames", "frames.csv", "gaps", "gaps.csv"]
-const frames_header = "frame,seq,payload,offered_ms,sent_ms,arrived_ms,passed_ms,released_ms,delay_ms,retransmissions,fate"
-
-// Returns the rows of a view's page as its spreadsheet has them.
-fn shown_rows(address: Str) -> List<Text> {
-  reply = anonymous().get(address)
-  expect reply.status() == 200
-  rows = between(reply.body, "<tr><td>", "</td></tr>")
-  expect rows.is_empty() == reply.body.contains("There's nothing to show")
-  rows.map(row => without_tags(row.replace("</td>", ",")))
-}
-
-// Returns the address that a page's link with this text leads to.
-fn target(address: Str, text: Str) -> Text? {
-  (before, after) = anonymous().get(address).body.cut_text("\">{text}</a>")
-  if after is none { return none }
-  (try before.cut_last('"').1).replace("&amp;", "&")
-}
-
-// Returns a view's rows, after checking that its pages and its spreadsheet agree.
-fn view_rows(link: Str, view: Str, header: Str, query: Str) -> List<Text> {
-  var rows = List<Text>(), next: Text? = "{link}/{view}?{query}"
-  while next is some(address) {
-    expect rows.size % 200 == 0
-    rows.append(shown_rows(address))
-    next = target(address, "Next")
-  }
-
-  expect rows == downloaded(link, view, header, query)
-  rows
-}
-
-fn frame_rows(link: Str, query: Str = "") -> List<Text> {
-  view_rows(link, "frames", frames_header, query)
-}
 
 test "the sample's frames have their times, delays and fates" {
   with_server(() => {
     zone = link_of("zone-1", kiln_3)
     expect frame_rows(zone) == [
-      "0,253,T=1021,0,0,20,20,40,20,0,passed on",
-      "1,254,T=1024,100,100,420,420,440,320,1,passed on",
-      "2,255,T=1026,150,150,170,420,440,270,1,passed on",
-      "3,0,T=1029,200,200,220,420,440,220,1,passed on",
-      "4,1,T=1031,250,250,270,420,440,170,1,passed on",
-      "5,2,T=1033,300,440,460,460,780,160,1,passed on",
+      "0|253|T=1021|0|0|20|20|40|20|0|passed on",
+      "1|254|T=1024|100|100|420|420|440|320|1|passed on",
+      "2|255|T=1026|150|150|170|420|440|270|1|passed on",
+      "3|0|T=1029|200|200|220|420|440|220|1|passed on",
+      "4|1|T=1031|250|250|270|420|440|170|1|passed on",
+      "5|2|T=1033|300|440|460|460|780|160|1|passed on",
     ]
-    expect frame_rows(zone, "from=300&to=300") == ["5,2,T=1033,300,440,460,460,780,160,1,passed on"]
+    expect frame_rows(zone, "from=300&to=300") == ["5|2|T=1033|300|440|460|460|780|160|1|passed on"]
     expect frame_rows(zone, "from=301").is_empty() and frame_rows(zone, "from=&to=99").size == 1
     expect frame_rows(link_of("flue", kiln_3)) == [
-      "0,0,O2=4.1,0,0,30,30,60,30,0,passed on",
-      "1,1,O2=3.9,300,300,,,360,,0,lost",
-      "2,2,O2=3.8,600,600,630,,,,0,held",
+      "0|0|O2=4.1|0|0|30|30|60|30|0|passed on",
+      "1|1|O2=3.9|300|300|||360||0|lost",
+      "2|2|O2=3.8|600|600|630||||0|held",
     ]
   })
 }
@@ -616,28 +612,28 @@ test "the sample's frames have their times, delays and fates" {
 test "a frame that isn't passed on has the first fate that fits" {
   with_server(() => {
     expect frame_rows(link_of("a", every_fate)) == [
-      "0,255,p,0,0,,,20,,0,lost",
-      "1,0,q,10,10,30,,60,,0,held",
-      "2,1,r,40,40,50,,60,,0,dropped",
-      "3,2,s,70,70,,,,,3,unanswered",
-      "4,3,t,80,80,,,,,3,unanswered",
-      "5,4,u,90,,,,,,0,queued",
+      "0|255|p|0|0|||20||0|lost",
+      "1|0|q|10|10|30||60||0|held",
+      "2|1|r|40|40|50||60||0|dropped",
+      "3|2|s|70|70|||||3|unanswered",
+      "4|3|t|80|80|||||3|unanswered",
+      "5|4|u|90||||||0|queued",
     ]
   })
 }
 
 test "a frame's retransmissions include those after it was passed on" {
   with_server(() => {
-    expect frame_rows(link_of("b", slow_acks))[3] == "3,3,s,400,400,480,480,600,80,2,passed on"
+    expect frame_rows(link_of("b", slow_acks))[3] == "3|3|s|400|400|480|480|600|80|2|passed on"
   })
 }
 
 test "frames that share a sequence number each have their own row" {
   with_server(() => {
     rows = frame_rows(link_of("c", one_lost()))
-    expect rows.map(row => row.cut(',').0.to_int()) == List.filled_by(1_000, i => some(i))
-    expect rows[300] == "300,44,T=300,300000,300000,,,300040,,0,lost"
-    expect rows[556] == "556,44,T=556,556000,556000,556020,,556040,,0,dropped"
+    expect rows.map(row => row.cut('|').0.to_int()) == List.filled_by(1_000, i => some(i))
+    expect rows[300] == "300|44|T=300|300000|300000|||300040||0|lost"
+    expect rows[556] == "556|44|T=556|556000|556000|556020||556040||0|dropped"
   })
 }
 
@@ -646,8 +642,8 @@ test "a frame's payload is as safe to open as an event's" {
     each(("=1+1", "'=1+1"), ("a,-b", "a,'-b"), ("\"°C\"", "\"°C\""), ("0042", "0042"))
   with_server(() => {
     link = link_of("a", "link a window=1 timeout=9 / 0 a send {payload}")
-    expect downloaded(link, "frames", frames_header, "") == ["0,0,{cell},0,0,,,,,0,unanswered"]
-    expect sheet_rows(link)[1].contains("|{cell}|")
+    expect sheet_rows(link, :frames) == ["0|0|{cell}|0|0|||||0|unanswered"]
+    expect sheet_rows(link, :events)[0].contains("|{cell}|")
   })
 }
 
@@ -662,7 +658,7 @@ test "a bad setting gets 400, and is named" {
       ] {
         reply = anonymous().get("{link}/{view}?{query}")
         expect reply.status() == 400
-        expect between(reply.body, "<p class='anomaly'>", "</p>") == [message]
+        expect messages(reply.body) == [message]
       }
     }
   })
@@ -694,11 +690,11 @@ test "a link's views are reached from its page and its replay's" {
 // Returns the steps that the times in a row of a view lead to. Each has to be on the page that's
 // named, and to be at that time.
 fn linked_steps(link: Str, view: Str, row: Int) -> List<Text> {
-  cells = between(anonymous().get("{link}/{view}").body, "<tr><td>", "</tr>")[row]
+  cells = between(page_at("{link}/{view}"), "<tr><td>", "</tr>")[row]
   between(cells, "<a href=\"{link}?page=", "</a>").map(anchor => {
     [page, number, time] =
       anchor.replace("#step-", " ").replace("\">", " ").words().list() else panic("it has three")
-    step = shown_steps("{link}?page={page}")
+    step = table_rows("{link}?page={page}")
         .first_where(step => step.starts_with("{number}|{time}|"))
       else panic("the step isn't there")
     "{page}:{number} {step.split('|').list()[3]}"
@@ -720,7 +716,7 @@ test "each of a frame's times leads to its step" {
 }
 
 fn fate_counts(address: Str) -> List<Text> {
-  between(anonymous().get(address).body, "<p>Over the whole link: ", ".</p>")
+  between(page_at(address), "<p>Over the whole link: ", ".</p>")
 }
 
 test "every page of frames counts the fates of the whole link" {
@@ -741,7 +737,7 @@ test "every page of frames counts the fates of the whole link" {
 
 // Returns each input of a page's form, as its name and its value.
 fn form_values(address: Str) -> List<Text> {
-  between(anonymous().get(address).body, "<input ", ">").map(input => {
+  between(page_at(address), "<input ", ">").map(input => {
     "{between(input, `name="`, `"`)[0]}={between(input, `value="`, `"`)[0]}"
   })
 }
@@ -754,11 +750,11 @@ test "the frames' form, paging and download keep their settings" {
     labels = ["First", "Previous", "Next", "Last"]
     expect labels.map(label => target(first, label)) == [none, none, some(second), some(second)]
     expect labels.map(label => target(second, label)) == [some(first), some(first), none, none]
-    expect shown_rows(second) == frame_rows(link)[300..350]
+    expect table_rows(second) == frame_rows(link)[300..350]
     expect anonymous().get("{link}/frames?{span}&page=3").status() == 404
 
     expect target(second, "Download the frames (CSV)") == "{link}/frames.csv?{span}"
-    expect anonymous().get(second).body.contains("<form action=\"{link}/frames\">")
+    expect page_at(second).contains("<form action=\"{link}/frames\">")
     expect form_values(second) == ["from=100000", "to=349000"]
     expect form_values("{link}/frames") == ["from=", "to="]
   })
@@ -767,10 +763,13 @@ test "the frames' form, paging and download keep their settings" {
 test "a frame's payload is escaped, and its cells are under their own headings" {
   with_server(() => {
     address = "{link_of("zone-1", sample)}/frames"
-    expect table_rows(address)[..3] == [
-      "Frame|Seq|Payload|Offered (ms)|Sent (ms)|Arrived (ms)|Passed on (ms)|Released (ms)|Delay (ms)|Retransmissions|Fate|",
-      "0|255|1021 °C|0|0|110|110|130|110|1|passed on|",
-      "1|0|&lt;b&gt;1024&lt;/b&gt;|10|10|30|110|130|100|1|passed on|",
+    expect table_headings(address)
+      == "Frame|Seq|Payload|Offered (ms)|Sent (ms)|Arrived (ms)|Passed on (ms)|Released (ms)|Delay (ms)|Retransmissions|Fate"
+    expect between(page_at(address), "<td><code>", "</code></td>")
+      == ["1021 °C", "&lt;b&gt;1024&lt;/b&gt;", "=1+1"]
+    expect table_rows(address)[..2] == [
+      "0|255|1021 °C|0|0|110|110|130|110|1|passed on",
+      "1|0|&lt;b&gt;1024&lt;/b&gt;|10|10|30|110|130|100|1|passed on",
     ]
   })
 }
@@ -783,26 +782,21 @@ test "a link with no traffic has nothing to show" {
   })
 }
 
-fn gap_rows(link: Str, query: Str = "") -> List<Text> {
-  header = "kind,first_frame,last_frame,frames,from_ms,to_ms,worst_delay_ms,cause"
-  view_rows(link, "gaps", header, query)
-}
-
 test "a frame is late if its delay is over the setting, or else the link's timeout" {
   with_server(() => {
     zone = link_of("zone-1", kiln_3)
     for query in ["", "late=319", "late=&from=&to="] {
-      expect gap_rows(zone, query) == ["late,1,1,1,100,420,320,retransmitted"]
+      expect gap_rows(zone, query) == ["late|1|1|1|100|420|320|retransmitted"]
     }
 
     expect gap_rows(zone, "late=320").is_empty()
-    expect gap_rows(zone, "late=150") == ["late,1,5,5,100,460,320,retransmitted"]
+    expect gap_rows(zone, "late=150") == ["late|1|5|5|100|460|320|retransmitted"]
     expect linked_steps(zone, "gaps", 0) == ["1:4 sent", "1:14 passed on"]
     expect linked_steps(zone, "gaps?late=150", 0) == ["1:4 sent", "1:21 passed on"]
 
     flue = link_of("flue", kiln_3)
-    expect gap_rows(flue) == ["missing,1,2,2,300,,,lost"]
-    expect gap_rows(flue, "late=20") == ["late,0,0,1,0,30,30,slow line", "missing,1,2,2,300,,,lost"]
+    expect gap_rows(flue) == ["missing|1|2|2|300|||lost"]
+    expect gap_rows(flue, "late=20") == ["late|0|0|1|0|30|30|slow line", "missing|1|2|2|300|||lost"]
 
     for view in ["gaps", "gaps.csv"] {
       reply = anonymous().get("{zone}/{view}?late=x")
@@ -815,14 +809,14 @@ test "a gap that overlaps the span is shown whole" {
   with_server(() => {
     zone = link_of("zone-1", kiln_3)
     for span in ["from=460", "to=100", "from=200&to=200"] {
-      expect gap_rows(zone, "late=150&{span}") == ["late,1,5,5,100,460,320,retransmitted"]
+      expect gap_rows(zone, "late=150&{span}") == ["late|1|5|5|100|460|320|retransmitted"]
     }
 
     for span in ["from=461", "to=99"] { expect gap_rows(zone, "late=150&{span}").is_empty() }
 
     link = link_of("c", one_lost())
     for query in ["", "from=2000000", "late=&from=&to=", "to=300000"] {
-      expect gap_rows(link, query) == ["missing,300,999,700,300000,,,lost"]
+      expect gap_rows(link, query) == ["missing|300|999|700|300000|||lost"]
     }
 
     expect gap_rows(link, "to=299999").is_empty()
@@ -832,7 +826,7 @@ test "a gap that overlaps the span is shown whole" {
 
 // Returns the causes that a page of gaps explains.
 fn explained(address: Str) -> List<Text> {
-  between(anonymous().get(address).body, "<p><b>", "</p>").map(line => {
+  between(page_at(address), "<p><b>", "</p>").map(line => {
     expect line.contains("</b>: The gap&#39;s first frame ") and line.ends_with(".")
     copy line.cut('<').0
   })
@@ -840,29 +834,29 @@ fn explained(address: Str) -> List<Text> {
 
 test "each gap has its first frame's cause, which its page explains" {
   (capture, rows): (Str, List<Text>) = each(
-    (every_fate, ["missing,0,5,6,0,,,lost"]),
+    (every_fate, ["missing|0|5|6|0|||lost"]),
     (
       slow_acks,
       [
-        "late,1,1,1,10,260,250,window full",
-        "late,3,3,1,400,480,80,slow line",
-        "missing,4,4,1,700,,,unanswered",
+        "late|1|1|1|10|260|250|window full",
+        "late|3|3|1|400|480|80|slow line",
+        "missing|4|4|1|700|||unanswered",
       ],
     ),
     (
       "link a window=1 timeout=9 / 0 a send / 0 a send / 60 a recv 0",
-      ["late,0,0,1,0,60,60,retransmitted", "missing,1,1,1,0,,,queued"],
+      ["late|0|0|1|0|60|60|retransmitted", "missing|1|1|1|0|||queued"],
     ),
     (
       "link a window=1 timeout=9 / 0 a send / 1 a ack 0 / 2 a send / 3 a recv 1 / 4 a recv 0",
-      ["missing,1,1,1,2,,,dropped"],
+      ["missing|1|1|1|2|||dropped"],
     ),
   )
 
   with_server(() => {
     link = link_of(capture.words().list()[1], capture)
     expect gap_rows(link, "late=50") == rows
-    expect explained("{link}/gaps?late=50") == rows.map(row => copy (row.cut_last(',').1 else ""))
+    expect explained("{link}/gaps?late=50") == rows.map(row => copy (row.cut_last('|').1 else ""))
   })
 }
 
@@ -879,13 +873,13 @@ test "the gaps' form, paging and download keep their settings" {
     expect gap_rows(link, "late=0").size == 251
 
     (first, second) = ("{link}/gaps?from=500&late=0", "{link}/gaps?from=500&late=0&page=2")
-    expect target(first, "Next") == second and shown_rows(second).size == 49
-    expect shown_rows(second)[0] == "late,405,405,1,40500,40520,20,slow line"
+    expect target(first, "Next") == second and table_rows(second).size == 49
+    expect table_rows(second)[0] == "late|405|405|1|40500|40520|20|slow line"
     expect target(second, "Download the gaps (CSV)") == "{link}/gaps.csv?from=500&late=0"
     expect form_values(second) == ["from=500", "to=", "late=0"]
     expect explained(first) == ["slow line"] and explained(second) == ["slow line", "unanswered"]
-    expect table_rows(first)[0]
-      == "Kind|First frame|Last frame|Frames|From (ms)|To (ms)|Worst delay (ms)|Cause|"
+    expect table_headings(first)
+      == "Kind|First frame|Last frame|Frames|From (ms)|To (ms)|Worst delay (ms)|Cause"
 
     // Exactly 200 rows take one page.
     expect gap_rows(link, "late=0&to=39900").size == 200
@@ -894,18 +888,17 @@ test "the gaps' form, paging and download keep their settings" {
 }
 
 test "the sample's spreadsheets are byte for byte what earlier versions gave" {
-  (name, view, sum) = each(
-    ("zone-1", "events", "ddeee06911cf5a7e88710cc057211b40c7cc4a3e92e1b4738435af0fef93b7c5"),
-    ("zone-1", "frames", "71ef61d5de51417827558a2eac596ef55d2c39d361d1f6a58315683aa9635d2f"),
-    ("zone-1", "gaps", "a8588dc77885be9f26bfef65dbdd54368e2002bfa9a582d0fc0dce39afe5711c"),
-    ("flue", "events", "ac4648fe72728fb682f1b8d5bcabb3c608246447de856ac9baca9d0445242840"),
-    ("flue", "frames", "df8cf38aa9fcf87fb668f5ddf725fde5509edcaf6a280f200202ce8c0357e1b4"),
-    ("flue", "gaps", "1aec397a28dbab896a0dd53093f3ac6d89d275f2d33d149454b01e41e9e58e98"),
+  (name, sheet, sum): (Str, Sheet, Str) = each(
+    ("zone-1", :events, "ddeee06911cf5a7e88710cc057211b40c7cc4a3e92e1b4738435af0fef93b7c5"),
+    ("zone-1", :frames, "71ef61d5de51417827558a2eac596ef55d2c39d361d1f6a58315683aa9635d2f"),
+    ("zone-1", :gaps, "a8588dc77885be9f26bfef65dbdd54368e2002bfa9a582d0fc0dce39afe5711c"),
+    ("flue", :events, "ac4648fe72728fb682f1b8d5bcabb3c608246447de856ac9baca9d0445242840"),
+    ("flue", :frames, "df8cf38aa9fcf87fb668f5ddf725fde5509edcaf6a280f200202ce8c0357e1b4"),
+    ("flue", :gaps, "1aec397a28dbab896a0dd53093f3ac6d89d275f2d33d149454b01e41e9e58e98"),
   )
 
   with_server(() => {
-    sheet = anonymous().get("{link_of(name, kiln_3)}/{view}.csv").bytes()
-    expect codec.hex(sha256.sha256(sheet)) == sum
+    expect codec.hex(sha256.sha256(spreadsheet(link_of(name, kiln_3), sheet))) == sum
   })
 }
 
@@ -919,11 +912,7 @@ test "views that race each other and a deletion are whole, or aren't found" {
     paths = views.map(view => "{address}/links/a/{view}")
     whole = paths.map(path => copy anonymous().get(path).body)
     replies = simulate(only: [], () => tasks.map_index(5, i => {
-      if i < 4 {
-        anonymous().get(paths[i])
-      } else {
-        anonymous().post("{address}/delete", "", :form)
-      }
+      if i < 4 { anonymous().get(paths[i]) } else { delete(address) }
     }))
 
     for i, body in whole { expect replies[i].status() == 404 or replies[i].body == body }
@@ -934,10 +923,12 @@ test "views that race each other and a deletion are whole, or aren't found" {
 
 // Returns the rows of a link's events, without their details.
 fn event_rows(link: Str) -> List<Text> {
-  sheet_rows(link)[1..].map(row => row.cut_last('|').0.replace("|", ","))
+  sheet_rows(link, :events).map(row => copy row.cut_last('|').0)
 }
 
-fn detail_of(link: Str, step: Int) -> Text { sheet_rows(link)[step].cut_last('|').1 else "" }
+fn detail_of(link: Str, step: Int) -> Text {
+  sheet_rows(link, :events)[step - 1].cut_last('|').1 else ""
+}
 
 const widened = "link a window=1 timeout=100 first=255 / 0 a send p / 10 a send q / 20 a send r / 25 a send s / 30 a window 3 / 40 a recv 255 / 50 a recv 0 / 60 a recv 1 / 110 a ack 1 / 120 a recv 2 / 130 a ack 2"
 
@@ -947,14 +938,14 @@ test "a wider window lets queued frames out at once, and doesn't restart the tim
     rows = event_rows(link)
     expect rows.size == 15
     expect [5, 6, 7, 11, 13].map(step => copy rows[step - 1]) == [
-      "5,30,6,window size,,,,255,1,3,0,0,no",
-      "6,30,6,sent,0,1,q,255 to 0,2,2,0,0,no",
-      "7,30,6,sent,1,2,r,255 to 1,3,1,0,0,no",
-      "11,100,,timeout,,,,255 to 1,3,1,1,3,no",
-      "13,110,10,sent,2,3,s,2,1,0,0,0,no",
+      "5|30|6|window size||||255|1|3|0|0|no",
+      "6|30|6|sent|0|1|q|255 to 0|2|2|0|0|no",
+      "7|30|6|sent|1|2|r|255 to 1|3|1|0|0|no",
+      "11|100||timeout||||255 to 1|3|1|1|3|no",
+      "13|110|10|sent|2|3|s|2|1|0|0|0|no",
     ]
     expect detail_of(link, 5) == "The size goes from 1 to 3."
-    expect frame_rows(link)[1] == "1,0,q,10,30,50,50,110,40,1,passed on"
+    expect frame_rows(link)[1] == "1|0|q|10|30|50|50|110|40|1|passed on"
     expect linked_steps(link, "frames", 1)[1] == "1:6 sent"
   })
 }
@@ -968,11 +959,11 @@ test "a smaller window keeps a frame queued, which makes a gap" {
     rows = event_rows(link)
     expect rows.size == 11
     expect [4, 6, 9].map(step => copy rows[step - 1]) == [
-      "4,30,5,window size,,,,empty,0,0,0,0,no",
-      "6,50,7,queued,2,2,r,1,1,1,0,0,no",
-      "9,90,9,sent,2,2,r,2,1,0,0,0,no",
+      "4|30|5|window size||||empty|0|0|0|0|no",
+      "6|50|7|queued|2|2|r|1|1|1|0|0|no",
+      "9|90|9|sent|2|2|r|2|1|0|0|0|no",
     ]
-    expect gap_rows(link, "late=40") == ["late,2,2,1,50,95,45,window full"]
+    expect gap_rows(link, "late=40") == ["late|2|2|1|50|95|45|window full"]
   })
 }
 
@@ -983,9 +974,9 @@ test "the receiver's window gets the new size too" {
       "link c window=1 timeout=500 / 0 c send p / 10 c ack 0 / 20 c send q / 30 c recv 1 / 40 c window 2 / 50 c recv 1",
     )
     rows = event_rows(link)
-    expect rows[3].starts_with("4,30,5,arrival beyond window,")
-      and rows[5].starts_with("6,50,7,held,")
-    expect frame_rows(link)[1] == "1,1,q,20,20,30,,,,0,held"
+    expect rows[3].starts_with("4|30|5|arrival beyond window|")
+      and rows[5].starts_with("6|50|7|held|")
+    expect frame_rows(link)[1] == "1|1|q|20|20|30||||0|held"
   })
 }
 
@@ -995,15 +986,15 @@ test "a window line gets a step even if it changes nothing, and its time counts 
   with_server(() => {
     link = link_of("d", two_links)
     expect event_rows(link) == [
-      "1,0,3,sent,0,0,p,0,1,0,0,0,no",
-      "2,100,,timeout,,,,0,1,0,2,2,no",
-      "3,200,4,window size,,,,0,1,0,0,0,no",
-      "4,300,,timeout,,,,0,1,0,2,2,no",
-      "5,450,6,window size,,,,0,1,0,0,0,no",
+      "1|0|3|sent|0|0|p|0|1|0|0|0|no",
+      "2|100||timeout||||0|1|0|2|2|no",
+      "3|200|4|window size||||0|1|0|0|0|no",
+      "4|300||timeout||||0|1|0|2|2|no",
+      "5|450|6|window size||||0|1|0|0|0|no",
     ]
     expect detail_of(link, 3) == "The size goes from 2 to 2."
     expect event_rows(link_of("e", two_links))
-      == ["1,0,5,sent,0,0,x,0,1,0,0,0,no", "2,100,,timeout,,,,0,1,0,4,4,no"]
+      == ["1|0|5|sent|0|0|x|0|1|0|0|0|no", "2|100||timeout||||0|1|0|4|4|no"]
   })
 }
 
@@ -1028,7 +1019,7 @@ test "a bad window line is named, and nothing is saved" {
 
 // Returns the count of each step on a link's page, after checking that its meter agrees.
 fn shown_counts(address: Str) -> List<Text> {
-  between(anonymous().get(address).body, "<meter ", "</td>").map(cell => {
+  between(page_at(address), "<meter ", "</td>").map(cell => {
     count = cell.cut_text("</meter> ").1 else panic("it has a count")
     [used, _, size] = count.words().list() else panic("it has three words")
     expect cell.starts_with("max=\"{size}\" value=\"{used}\">")
@@ -1040,9 +1031,9 @@ test "a step's count has the size at that step, and the summaries have the decla
   with_server(() => {
     link = link_of("a", widened)
     expect shown_counts(link)[3..7] == ["1 of 1", "1 of 3", "2 of 3", "3 of 3"]
-    expect shown_steps(link)[4] == "5|30|6|window size|||255|1 of 3|3|The size goes from 1 to 3."
+    expect table_rows(link)[4] == "5|30|6|window size|||255|1 of 3|3|The size goes from 1 to 3."
     expect anonymous().get(link).contains("Window size 1, timeout 100 ms.")
-    expect table_rows(link.trim_suffix("/links/a"))[1].starts_with("a|1|")
+    expect table_rows(link.trim_suffix("/links/a"))[0].starts_with("a|1|")
 
     expect shown_counts(link_of("d", two_links))[3..] == ["1 of 2", "1 of 6"]
     expect shown_counts(link_of("e", two_links)) == ["1 of 5", "1 of 5"]
@@ -1054,13 +1045,13 @@ test "a new size carries on to later pages, and outlasts a restart" {
   with_server(() => {
     link = link_of("f", "link f window=2 timeout=100 / 0 f window 127{" / 0 f send".repeat(250)}")
     rows = event_rows(link)
-    expect rows.size == 251 and rows.count(row => row.contains(",sent,")) == 127
+    expect rows.size == 251 and rows.count(row => row.contains("|sent|")) == 127
 
-    shown = shown_steps("{link}?page=2")
+    shown = table_rows("{link}?page=2")
     expect shown[0] == "201|0|202|queued|199|199|0 to 126|127 of 127|73|The window is full."
     power_loss()
     start([])
-    expect shown_steps("{link}?page=2") == shown
+    expect table_rows("{link}?page=2") == shown
   })
 }
 
@@ -1070,7 +1061,7 @@ test "a window that holds more than its new size is shown closing in, and never 
       "g",
       "link g window=4 timeout=100 / 0 g send p / 0 g send q / 0 g send r / 10 g window 1 / 20 g send s / 30 g recv 2 / 110 g recv 0 / 120 g ack 0 / 130 g recv 1 / 140 g ack 2",
     )
-    expect shown_steps(link)[2..] == [
+    expect table_rows(link)[2..] == [
       "3|0|4|sent|2|2|0 to 2|3 of 4|0|r",
       "4|10|5|window size|||0 to 2|3 of 3|0|The size goes from 4 to 1 as frames are released, and is 3 for now.",
       "5|20|6|queued|3|3|0 to 2|3 of 3|1|s The window is full.",
@@ -1090,11 +1081,7 @@ test "a window that holds more than its new size is shown closing in, and never 
 const missed_line = "link a window=4 timeout=100 / 0 a send p / 2 a recv 0 / 4 a ack 0 / 10 a send q / 14 a ack 1 / 20 a send r / 22 a recv 2 / 24 a ack 2"
 
 // Returns the notices that a view's page has above its table.
-fn notices(address: Str) -> List<Text> {
-  reply = anonymous().get(address)
-  expect reply.status() == 200
-  between(reply.body.cut_text("<table>").0, "<p class='anomaly'>", "</p>")
-}
+fn notices(address: Str) -> List<Text> { messages(page_at(address).cut_text("<table>").0) }
 
 test "a frame that was released but never passed on is pointed out, however a view is narrowed" {
   with_server(() => {
@@ -1106,7 +1093,7 @@ test "a frame that was released but never passed on is pointed out, however a vi
     }
 
     expect gap_rows(link, "to=5").is_empty() and frame_rows(link, "to=5").size == 1
-    expect gap_rows(link) == ["missing,1,2,2,10,,,lost"]
+    expect gap_rows(link) == ["missing|1|2|2|10|||lost"]
   })
 }
 
@@ -1116,7 +1103,7 @@ test "a dropped frame that was released is pointed out too" {
       "b",
       "link b window=1 timeout=100 first=255 / 0 b send p / 10 b ack 255 / 20 b send q / 30 b recv 0 / 40 b recv 255 / 50 b ack 0",
     )
-    expect frame_rows(link)[1].ends_with(",dropped")
+    expect frame_rows(link)[1].ends_with("|dropped")
     for view in ["gaps", "frames"] {
       expect notices("{link}/{view}").map(notice => copy notice.cut_text(" but ").0)
         == ["Frame 1 (seq 0) was released at 50 ms"]
@@ -1184,8 +1171,8 @@ test "for any traffic, the notice is that of the first missing frame's row, if i
 
   with_server(() => {
     link = link_of("a", capture)
-    missing = frame_rows(link).first_where(row => not row.ends_with(",passed on")) else ""
-    expected: List<Text> = match missing.split(',').list() {
+    missing = frame_rows(link).first_where(row => not row.ends_with("|passed on")) else ""
+    expected: List<Text> = match missing.split('|').list() {
       [frame, seq, _, _, _, _, _, released, ..] if released != "" => [
         notice_of(frame, seq, released),
       ]
@@ -1210,19 +1197,14 @@ test "a line with a CR inside it is refused, and nothing is saved" {
   })
 }
 
-fn spreadsheets(link: Str) -> List<Text> {
-  ["events", "frames", "gaps"].map(view => {
-    reply = anonymous().get("{link}/{view}.csv")
-    expect reply.status() == 200
-    copy reply.body
-  })
-}
-
 test "a CR at either end of a line changes no spreadsheet" {
   ending = each("\r\n", "\r\r\n", "\n\r")
   with_server(() => {
-    expect spreadsheets(link_of("a", missed_line.replace(" / ", ending) + ending))
-      == spreadsheets(link_of("a", missed_line))
+    with_crs = link_of("a", missed_line.replace(" / ", ending) + ending)
+    plain = link_of("a", missed_line)
+    for sheet in Sheet.all {
+      expect spreadsheet(with_crs, sheet) == spreadsheet(plain, sheet)
+    }
   })
 }
 
@@ -1260,8 +1242,9 @@ test "a stored replay with a CR in a payload keeps its pages and spreadsheets" {
         expect anonymous().get("{address}{page}").status() == 200
       }
 
-      rows = spreadsheets("{address}/links/a")
-        .flat_map(sheet => { sheet.lines()[1..].map(row => row.replace("\r", "<CR>")) })
+      rows = Sheet.all.flat_map(sheet => {
+        spreadsheet("{address}/links/a", sheet).lines()[1..].map(row => row.replace("\r", "<CR>"))
+      })
 
       expect rows == [
         `"1","0","2","sent","0","0","p<CR>q","0","1","0","0","0","no",""`,
@@ -1309,7 +1292,7 @@ test "an upload whose stored copy can't be read gets 409, until that replay is d
       expect anonymous().get("{old_address}{page}").status() == 200
     }
 
-    expect anonymous().post("{old_address}/delete", "", :form).status() == 303
+    expect delete(old_address).status() == 303
     address = replay_of("K", sample)
     expect address != old_address and anonymous().get("{address}/capture").body == sample
     expect replay_of("K", sample) == address
@@ -1366,7 +1349,7 @@ test "uploads that race a deletion are never led to a damaged copy, or warned of
     replies = simulate(only: [], () => tasks.map_index(3, i => {
       if i < 2 { return upload("K", sample) }
       if delay > 0ms { wait(delay) }
-      anonymous().post("{old_address}/delete", "", :form)
+      delete(old_address)
     }))
 
     expect replies[2].status() == 303
@@ -1395,8 +1378,7 @@ test "an upload is told the limit however large it is" (length: LongRequest) {
   with_server(() => {
     refused = declare_body("/replays", length)
     expect refused.status() == 413
-    expect between(refused.body, "<p class='anomaly'>", "</p>")
-      == ["A capture may have 16 MiB at most."]
+    expect messages(refused.body) == ["A capture may have 16 MiB at most."]
   })
 }
 
