@@ -1,13 +1,20 @@
 // These tests run the real server on a simulated network, disk and clock.
 import codec
-import csv
 import multipart
 import sha256
 import tasks
 import server/rules
-import server/scenarios { Reply, TestClient, anonymous, kill, power_loss, start, wait }
+import server/scenarios { Reply, anonymous, kill, power_loss, start, wait }
 import server/slots
 import ./report
+import ./scenes/captures {
+  every_fate, kiln_3, long_capture, missed_line, one_lost, sample, seven_pages, slow_acks,
+}
+import ./scenes/console {
+  Sheet, between, delete, form_values, frame_rows, gap_rows, link_of, linked_steps, listed_count,
+  messages, page_at, post_form, replay_of, sheet_rows, spreadsheet, table_headings, table_rows,
+  target, upload,
+}
 
 with scenarios
 
@@ -18,126 +25,6 @@ fn with_quota(quota: attachments.Options, scenario: fn()) {
     serve(quota)
     0
   }, scenario)
-}
-
-const sample = """
-  link zone-1 window=2 timeout=100 first=255
-  link flue window=1 timeout=500
-  0 zone-1 send 1021 °C
-  10 zone-1 send <b>1024</b>
-  20 zone-1 send =1+1
-  30 zone-1 recv 0
-  110 zone-1 recv 255
-  120 zone-1 ack 7
-  130 zone-1 ack 0
-  """
-
-fn post_form(parts: [multipart.Part]) -> Reply {
-  form = multipart.encode(parts)
-  anonymous()
-    .with_header("content-type", form.content_type)
-    .call_with_bytes("POST", "/replays", form.body)
-}
-
-fn upload(kiln: Str, capture: Str) -> Reply {
-  post_form([:field("kiln", kiln), :file("capture", "capture.txt", "text/plain", capture.bytes)])
-}
-
-// Returns the address of the upload's replay.
-fn replay_of(kiln: Str, capture: Str) -> Text {
-  reply = upload(kiln, capture)
-  expect reply.status() == 303
-  reply.header("location")
-}
-
-// Returns the address of a link, whose capture may be written with " / " between its lines.
-fn link_of(name: Str, capture: Str) -> Text {
-  "{replay_of("K1", capture.replace(" / ", "\n"))}/links/{name}"
-}
-
-fn delete(replay: Str, client: TestClient = anonymous()) -> Reply {
-  client.post("{replay}/delete", "", :form)
-}
-
-// Returns the HTML of a page that has to be there.
-fn page_at(address: Str) -> Text {
-  reply = anonymous().get(address)
-  expect reply.status() == 200
-  reply.body
-}
-
-fn listed_count() -> Int { page_at("/").count(`href="/replays/`) }
-
-// Returns the text between each `opening` and the next `closing`.
-fn between(text: Str, opening: Str, closing: Str) -> List<Text> {
-  text.split_text(opening).list()[1..].map(rest => copy rest.cut_text(closing).0)
-}
-
-// Returns the paragraphs that are shown in red, which are refusals and notices.
-fn messages(html: Str) -> List<Text> { between(html, "<p class='anomaly'>", "</p>") }
-
-// Returns the address that a page's link with this text leads to.
-fn target(address: Str, text: Str) -> Text? {
-  (before, after) = page_at(address).cut_text("\">{text}</a>")
-  if after is none { return none }
-  (try before.cut_last('"').1).replace("&amp;", "&")
-}
-
-// Returns the rows of a page's table, below its headings.
-fn table_rows(address: Str) -> List<Text> {
-  html = page_at(address)
-  rows = between(html, "<tr", "</tr>").filter(row => row.contains("<td"))
-  expect rows.is_empty() == html.contains("There's nothing to show")
-  rows.map(row => joined_cells(row, "td"))
-}
-
-fn table_headings(address: Str) -> Text { joined_cells(page_at(address), "th") }
-
-// A cell may have a comma in it, so rows of tables and spreadsheets are both joined with |.
-fn joined_cells(html: Str, tag: Str) -> Text {
-  between(html, "<{tag}", "</{tag}>").map(cell => without_tags(cell)).join("|")
-}
-
-fn without_tags(html: Str) -> Text {
-  html.split('<').map(piece => piece.cut('>').1 else piece).join("").trim()
-}
-
-table Sheet | header: Str {
-  events    | "step,time_ms,line,event,seq,frame,payload,window,unacknowledged,waiting,timeouts,retransmissions,anomaly,detail"
-  frames    | "frame,seq,payload,offered_ms,sent_ms,arrived_ms,passed_ms,released_ms,delay_ms,retransmissions,fate"
-  gaps      | "kind,first_frame,last_frame,frames,from_ms,to_ms,worst_delay_ms,cause"
-}
-
-// Downloads one of a link's spreadsheets, and checks its type, its name, its mark and its header.
-fn spreadsheet(link: Str, sheet: Sheet, query: Str = "") -> Text {
-  reply = anonymous().get("{link}/{sheet.name}.csv?{query}")
-  file_name = "{link.cut_last('/').1 else ""}-{sheet.name}.csv"
-  expect reply.status() == 200 and reply.header("content-type").starts_with("text/csv")
-  expect reply.header("content-disposition").starts_with("attachment; filename=\"{file_name}\"")
-  expect reply.body.starts_with("\u{feff}{sheet.header}\r\n")
-  reply.body
-}
-
-// Returns the rows of a spreadsheet, below its header.
-fn sheet_rows(link: Str, sheet: Sheet, query: Str = "") -> List<Text> {
-  text = spreadsheet(link, sheet, query)
-  csv.rows(text.trim_prefix("\u{feff}"), ',')[1..].map(cells => cells.join("|"))
-}
-
-// These two return a view's rows, after checking that its pages and its spreadsheet agree.
-fn frame_rows(link: Str, query: Str = "") -> List<Text> { agreed_rows(link, :frames, query) }
-fn gap_rows(link: Str, query: Str = "") -> List<Text> { agreed_rows(link, :gaps, query) }
-
-fn agreed_rows(link: Str, sheet: Sheet, query: Str) -> List<Text> {
-  var rows = List<Text>(), next: Text? = "{link}/{sheet.name}?{query}"
-  while next is some(address) {
-    expect rows.size % 200 == 0
-    rows.append(table_rows(address))
-    next = target(address, "Next")
-  }
-
-  expect rows == sheet_rows(link, sheet, query)
-  rows
 }
 
 test "a new console has no captures" {
@@ -365,11 +252,6 @@ test "a link's page shows the window at each step, with timeouts and anomalies" 
   })
 }
 
-// This has 452 steps. Its last page has a timeout and an anomaly.
-fn long_capture() -> Text {
-  "link a window=1 timeout=5\n{"0 a send x\n".repeat(450)}7 a ack 9"
-}
-
 test "a long link's pages have every step, and lead to its anomalies and timeouts" {
   with_server(() => {
     address = "{replay_of("K1", long_capture())}/links/a"
@@ -418,21 +300,6 @@ test "each total is shown under its own name" {
       "and 5 anomalies.",
     ]
   })
-}
-
-// Returns a capture whose link fills seven pages. Pages 1, 2, 5 and 7 begin with an anomaly, and
-// 3, 4 and 6 with a timeout. Every other step is a frame whose payload is that step's number.
-fn seven_pages() -> Text {
-  var capture = "link a window=1 timeout=10\n", now = 0
-  for step in 1..=1_400 {
-    match step {
-      1 | 201 | 801 | 1_201 => capture.add("{now} a ack 99\n")
-      401 | 601 | 1_001 => now += 10
-      else => capture.add("{now} a send <{step}>\n")
-    }
-  }
-
-  capture
 }
 
 test "each page leads to the nearest anomalies and timeouts on either side of it" {
@@ -568,24 +435,6 @@ test "a download that races a deletion is whole, or isn't found" {
   })
 }
 
-const kiln_3: Str = embed "../samples/kiln-3.txt"
-
-const every_fate = "link a window=2 timeout=100 first=255 / 0 a send p / 10 a send q / 20 a ack 255 / 30 a recv 0 / 40 a send r / 50 a recv 1 / 60 a ack 1 / 70 a send s / 80 a send t / 90 a send u / 95 a recv 4 / 380 a ack 1"
-
-const slow_acks = "link b window=1 timeout=100 / 0 b send p / 10 b send q / 20 b recv 0 / 250 b ack 0 / 260 b recv 1 / 270 b ack 1 / 300 b send r / 310 b recv 2 / 320 b ack 2 / 400 b send s / 480 b recv 3 / 600 b ack 3 / 700 b send t"
-
-// Link c has 1,000 frames, and only frame 300 never arrives.
-fn one_lost() -> Text {
-  var capture = "link c window=4 timeout=300\n"
-  for i in 0..1_000 {
-    capture.add("{1_000 * i} c send T={i}\n")
-    if i != 300 { capture.add("{1_000 * i + 20} c recv {i % 256}\n") }
-    capture.add("{1_000 * i + 40} c ack {i % 256}\n")
-  }
-
-  capture
-}
-
 const views: List<Text> = ["frames", "frames.csv", "gaps", "gaps.csv"]
 
 test "the sample's frames have their times, delays and fates" {
@@ -687,20 +536,6 @@ test "a link's views are reached from its page and its replay's" {
   })
 }
 
-// Returns the steps that the times in a row of a view lead to. Each has to be on the page that's
-// named, and to be at that time.
-fn linked_steps(link: Str, view: Str, row: Int) -> List<Text> {
-  cells = between(page_at("{link}/{view}"), "<tr><td>", "</tr>")[row]
-  between(cells, "<a href=\"{link}?page=", "</a>").map(anchor => {
-    [page, number, time] =
-      anchor.replace("#step-", " ").replace("\">", " ").words().list() else panic("it has three")
-    step = table_rows("{link}?page={page}")
-        .first_where(step => step.starts_with("{number}|{time}|"))
-      else panic("the step isn't there")
-    "{page}:{number} {step.split('|').list()[3]}"
-  })
-}
-
 test "each of a frame's times leads to its step" {
   with_server(() => {
     expect linked_steps(link_of("zone-1", kiln_3), "frames", 5)
@@ -732,13 +567,6 @@ test "every page of frames counts the fates of the whole link" {
     for page in [6, 0, -1, Int.max_value(), Int.min_value()] {
       expect anonymous().get("{link}/frames?page={page}").status() == 404
     }
-  })
-}
-
-// Returns each input of a page's form, as its name and its value.
-fn form_values(address: Str) -> List<Text> {
-  between(page_at(address), "<input ", ">").map(input => {
-    "{between(input, `name="`, `"`)[0]}={between(input, `value="`, `"`)[0]}"
   })
 }
 
@@ -1076,9 +904,6 @@ test "a window that holds more than its new size is shown closing in, and never 
     ]
   })
 }
-
-// Frame 1's recv line is missing.
-const missed_line = "link a window=4 timeout=100 / 0 a send p / 2 a recv 0 / 4 a ack 0 / 10 a send q / 14 a ack 1 / 20 a send r / 22 a recv 2 / 24 a ack 2"
 
 // Returns the notices that a view's page has above its table.
 fn notices(address: Str) -> List<Text> { messages(page_at(address).cut_text("<table>").0) }
