@@ -1,26 +1,23 @@
 // These tests run the real server on a simulated network, disk and clock.
 import codec
-import multipart
 import sha256
 import tasks
 import server/rules
-import server/scenarios { Reply, anonymous, kill, power_loss, start, wait }
-import server/slots
+import server/scenarios { anonymous, power_loss, start, wait }
 import ./report
 import ./scenes/captures {
   every_fate, kiln_3, long_capture, missed_line, one_lost, sample, seven_pages, slow_acks,
 }
 import ./scenes/console {
   Sheet, between, delete, form_values, frame_rows, gap_rows, link_of, linked_steps, listed_count,
-  messages, page_at, post_form, replay_of, sheet_rows, spreadsheet, table_headings, table_rows,
-  target, upload,
+  messages, page_at, replay_of, sheet_rows, spreadsheet, table_headings, table_rows, target, upload,
 }
 
 with scenarios
 
-fn with_server(scenario: fn()) { scenarios.run(main, scenario) }
+pub fn with_server(scenario: fn()) { scenarios.run(main, scenario) }
 
-fn with_quota(quota: attachments.Options, scenario: fn()) {
+pub fn with_quota(quota: attachments.Options, scenario: fn()) {
   scenarios.run(() => {
     serve(quota)
     0
@@ -40,79 +37,6 @@ test "an unknown address gets a page that says so" {
   })
 }
 
-test "a replay and its capture outlast a power failure" {
-  with_server(() => {
-    address = replay_of("Kiln <3>", sample)
-    power_loss()
-    start([])
-    expect anonymous().get("/").contains(address)
-    shown = page_at(address)
-    expect shown.contains("<h1>Kiln &lt;3&gt;</h1>") and shown.contains("flue")
-    expect shown.contains(
-      "<td>2</td><td>3</td><td>3</td><td>2</td><td>1</td><td>2</td><td class='anomaly'>1</td>"
-    )
-    expect anonymous().get("{address}/capture").body == sample
-    expect anonymous().get(each("/replays/none", "/replays/none/capture")).status() == 404
-  })
-}
-
-test "a bad upload is explained, and nothing is saved" {
-  with_server(() => {
-    refused = upload("K1", "{sample}\n140 zone-1 ack 256")
-    expect refused.status() == 400 and refused.contains("Line 10: a sequence number")
-    for kiln in ["", " ", "k".repeat(101)] { expect upload(kiln, sample).status() == 400 }
-    expect upload("K1", "").status() == 400
-    expect post_form([:field("kiln", "K1")]).status() == 400
-    expect listed_count() == 0
-  })
-}
-
-test "a kiln's name may have 100 characters, without the blanks around it" {
-  with_server(() => {
-    name = "窯".repeat(100)
-    address = replay_of(" {name} ", sample)
-    expect page_at(address).contains("<h1>{name}</h1>")
-    expect replay_of(name, sample) == address
-    expect post_form([:file("capture", "capture.txt", "text/plain", sample.bytes)]).status() == 400
-  })
-}
-
-test "a kiln's second capture gets a replay of its own, and leaves the first as it was" {
-  with_server(() => {
-    first = replay_of("K1", sample)
-    sheet = sheet_rows("{first}/links/zone-1", :events)
-    longer = "{sample}\n140 zone-1 ack 1"
-    second = replay_of("K1", longer)
-    expect sheet_rows("{first}/links/zone-1", :events) == sheet
-    expect sheet_rows("{second}/links/zone-1", :events).size == sheet.size + 1
-    expect anonymous().get("{first}/capture").body == sample
-    expect anonymous().get("{second}/capture").body == longer
-  })
-}
-
-test "two uploads of a capture at once share a replay, unless they're for different kilns" {
-  with_server(() => {
-    kilns = ["K1", "K1", "K2"]
-    addresses = simulate(only: [], () => tasks.map_index(3, i => replay_of(kilns[i], sample)))
-    expect addresses[0] == addresses[1] and addresses[0] != addresses[2]
-    expect listed_count() == 2
-  })
-}
-
-test "whatever fails, an upload that was answered is kept, and a retry saves it once" {
-  with_server(() => {
-    reply = simulate(() => upload("K1", sample))
-    if reply.end is :status(303) {
-      expect anonymous().get(reply.header("location")).status() == 200
-    }
-
-    address = replay_of("K1", sample)
-    expect listed_count() == 1
-    expect anonymous().get("{address}/capture").body == sample
-    expect sheet_rows("{address}/links/zone-1", :events).size == 10
-  })
-}
-
 test "whatever fails, a deletion takes all of a replay or none of it" {
   with_server(() => {
     address = replay_of("K1", sample)
@@ -122,98 +46,6 @@ test "whatever fails, a deletion takes all of a replay or none of it" {
     is_kept = listed_count() == 1
     expect statuses == List.filled(4, if is_kept { 200 } else { 404 })
     expect not (is_kept and reply.end is :status(303))
-  })
-}
-
-test "an upload past the limit on the number of captures is told to delete some" {
-  with_quota(attachments.Options { max_files_per_owner: 2 }, () => {
-    for kiln in ["K1", "K2"] { _ = replay_of(kiln, sample) }
-    refused = upload("K3", sample)
-    expect listed_count() == 2
-    expect messages(refused.body)
-      == ["There&#39;s no room for this capture. Delete some others first."]
-    expect refused.status() == 403
-  })
-}
-
-type Few = Int where 1 <= it <= 3
-type Action = add(kiln: Few) | remove(kiln: Few)
-
-test "whichever limit is reached, an upload is saved if it fits, or told to delete some" (
-  most_by_size: Few,
-  most_by_count: Few,
-  actions: [Action; 6],
-) {
-  quota = attachments.Options {
-    max_bytes_per_owner: most_by_size * sample.size,
-    max_files_per_owner: most_by_count,
-  }
-
-  with_quota(quota, () => {
-    var saved = Map<Few, Text>()
-    for action in actions {
-      match action {
-        :add(kiln) if saved.has(kiln) or saved.size < min(most_by_size, most_by_count) =>
-          saved[kiln] = replay_of("K{kiln}", sample)
-        :add(kiln) => {
-          refused = upload("K{kiln}", sample)
-          expect refused.contains("Delete some others first.") and refused.status() == 403
-        }
-        :remove(kiln) => if saved.swap_remove(kiln) is some(address) {
-          expect delete(address).status() == 303
-        }
-      }
-
-      expect listed_count() == saved.size
-    }
-  })
-}
-
-test "an upload to a full disk is refused in words, and is saved once there's room" {
-  with_server(() => {
-    scenarios.set_disk_fault(:full)
-    refused = upload("K1", sample)
-    expect messages(refused.body) == ["there&#39;s no room to save it"]
-    expect refused.status() == 507 and listed_count() == 0
-
-    scenarios.set_disk_fault(:ok)
-    expect upload("K1", sample).status() == 303
-  })
-}
-
-// Stands in for other uploads' replays, which leave one byte too little room for the sample's.
-fn while_busy(scene: fn()) {
-  most = 16 << 20
-  slots.run_when_free_by_size("replays", most - sample.size + 1, most, 1s, scene)
-    else panic("nothing else is being replayed")
-}
-
-test "an upload gets 429 once it has waited 20 seconds for its turn"
-    with slots.Slots = slots.SlotTable.new() {
-  with_server(() => while_busy(() => {
-    began = Clock.monotonic()
-    refused = upload("K1", sample)
-    expect refused.status() == 429 and refused.contains("Try again in a minute.")
-    expect 20s <= Clock.monotonic() - began < 21s
-    expect listed_count() == 0
-
-    // This is a byte shorter, so it needn't wait.
-    expect upload("K1", sample.replace("1021", "999")).status() == 303
-  }))
-}
-
-test "an upload whose turn comes in time is saved" with slots.Slots = slots.SlotTable.new() {
-  with_server(() => {
-    began = Clock.monotonic()
-    _ = tasks.all(
-      () => while_busy(() => wait(19s)),
-      () => {
-        wait(100ms)
-        expect upload("K1", sample).status() == 303 and Clock.monotonic() - began >= 19s
-      },
-    )
-
-    expect listed_count() == 1
   })
 }
 
@@ -826,25 +658,6 @@ test "a window line gets a step even if it changes nothing, and its time counts 
   })
 }
 
-test "a bad window line is named, and nothing is saved" {
-  with_server(() => {
-    for (line, why) in [
-      ("20 a window", "the window must be from 1 to 127 frames"),
-      ("20 a window 0", "the window must be from 1 to 127 frames"),
-      ("20 a window 128", "the window must be from 1 to 127 frames"),
-      ("20 a window 4 5", "the window must be from 1 to 127 frames"),
-      ("20 a window=4", "the link's name must be followed by send, recv, ack or window"),
-      ("5 a window 4", "its time is earlier than that of line 2"),
-      ("20 z window 4", "its link isn't declared above it"),
-    ] {
-      refused = upload("K1", "link a window=2 timeout=100\n10 a send p\n{line}")
-      expect refused.status() == 400 and refused.contains("Line 3: {why}.")
-    }
-
-    expect listed_count() == 0
-  })
-}
-
 // Returns the count of each step on a link's page, after checking that its meter agrees.
 fn shown_counts(address: Str) -> List<Text> {
   between(page_at(address), "<meter ", "</td>").map(cell => {
@@ -978,7 +791,8 @@ test "whichever recv line a healthy link's capture misses, every page names that
 }
 
 type Seq = Int where 0 <= it <= 2
-type Line = send | recv(Seq) | ack(Seq) | window(Few) | noise(steps: u8)
+type SmallWindow = Int where 1 <= it <= 3
+type Line = send | recv(Seq) | ack(Seq) | window(SmallWindow) | noise(steps: u8)
 
 test "for any traffic, the notice is that of the first missing frame's row, if it was released" (
   lines: [Line; 10],
@@ -1005,31 +819,6 @@ test "for any traffic, the notice is that of the first missing frame's row, if i
     }
 
     expect notices("{link}/frames") == expected and notices("{link}/gaps") == expected
-  })
-}
-
-test "a line with a CR inside it is refused, and nothing is saved" {
-  why = "it has a CR in it, and lines must end with LF or CR LF."
-  with_server(() => {
-    for line in ["0 a send p\r10 a recv 0\r20 a ack 0", "# note\r0 a send p", "0 a send p \r q"] {
-      refused = upload("K1", "link a window=2 timeout=100\n{line}")
-      expect refused.status() == 400 and refused.contains("Line 2: {why}")
-    }
-
-    refused = upload("K1", missed_line.replace(" / ", "\r"))
-    expect refused.status() == 400 and refused.contains("Line 1: {why}")
-    expect listed_count() == 0
-  })
-}
-
-test "a CR at either end of a line changes no spreadsheet" {
-  ending = each("\r\n", "\r\r\n", "\n\r")
-  with_server(() => {
-    with_crs = link_of("a", missed_line.replace(" / ", ending) + ending)
-    plain = link_of("a", missed_line)
-    for sheet in Sheet.all {
-      expect spreadsheet(with_crs, sheet) == spreadsheet(plain, sheet)
-    }
   })
 }
 
@@ -1080,140 +869,4 @@ test "a stored replay with a CR in a payload keeps its pages and spreadsheets" {
       expect upload("K1", cr_in_payload).status() == 400
     },
   )
-}
-
-fn stored_copies() -> List<Text> {
-  paths = scenarios.main_host().edit_disk(disk => disk.files.keys())
-  paths.filter(path => path.contains("/blobs/") and not path.contains("/blobs/-"))
-}
-
-// Stops the server, and replaces or removes the file that has its only capture.
-fn damage_stored_copy(damage: fn(List<u8>) -> List<u8>?) {
-  kill()
-  [path] = stored_copies() else panic("there's one capture")
-  match damage(scenarios.read_file_bytes(path) else panic("it's there")) {
-    some(bytes) => scenarios.write_file(path, bytes)
-    none => scenarios.remove_file(path)
-  }
-
-  start([])
-}
-
-const unreadable_copy = "This capture is already here, but its stored copy can't be read. Delete its replay, and upload it again."
-
-test "an upload whose stored copy can't be read gets 409, until that replay is deleted" {
-  is_removed = each(false, true)
-  with_server(() => {
-    old_address = replay_of("K", sample)
-    damage_stored_copy(bytes => if is_removed { none } else { bytes.replace("1021", "1022") })
-    expect anonymous().get("{old_address}/capture").status() == 503
-
-    copies = stored_copies()
-    refused = upload("K", sample)
-    expect refused.status() == 409 and refused.contains(unreadable_copy)
-    expect refused.body.contains("<a href=\"{old_address}\">{old_address}</a>")
-    expect listed_count() == 1 and stored_copies() == copies
-    for page in ["", "/links/zone-1", "/links/zone-1/frames", "/links/zone-1/gaps"] {
-      expect anonymous().get("{old_address}{page}").status() == 200
-    }
-
-    expect delete(old_address).status() == 303
-    address = replay_of("K", sample)
-    expect address != old_address and anonymous().get("{address}/capture").body == sample
-    expect replay_of("K", sample) == address
-  })
-}
-
-// A position counts around the file, so a small negative one is near its end.
-type Damage = unharmed | removed | flipped(at: i32) | cut(at: i32) | extended(u8)
-
-test "whatever became of the stored copy, an upload is accepted just when it downloads whole" (
-  damage: Damage,
-  is_long: Bool,
-) {
-  capture = "{sample}\n{"#".repeat(if is_long { 150_000 } else { 0 })}"
-  with_server(() => {
-    address = replay_of("K", capture)
-    damage_stored_copy(stored => {
-      var bytes = copy stored
-      match damage {
-        :unharmed => {}
-        :removed => return none
-        :flipped(at) => bytes[Int(at).floor_mod(stored.size)] ^= 1
-        :cut(at) => bytes.truncate(Int(at).floor_mod(stored.size))
-        :extended(byte) => bytes.push(byte)
-      }
-
-      bytes
-    })
-
-    reply = upload("K", capture)
-    download = anonymous().get("{address}/capture")
-    if download.end is :status(200) and download.body == capture {
-      expect reply.status() == 303 and reply.header("location") == address
-    } else {
-      expect reply.status() == 409 and reply.contains(unreadable_copy) and reply.contains(address)
-    }
-  })
-}
-
-test "whatever fails, an upload isn't told that a sound copy can't be read" {
-  with_server(() => {
-    address = replay_of("K", sample)
-    reply = simulate(() => upload("K", sample))
-    expect reply.end is not :status(409)
-    expect replay_of("K", sample) == address
-  })
-}
-
-test "uploads that race a deletion are never led to a damaged copy, or warned of a sound one" {
-  (is_damaged, delay) = (each(false, true), each(0ms, 1ms, 100ms))
-  with_server(() => {
-    old_address = replay_of("K", sample)
-    if is_damaged { damage_stored_copy(_ => none) }
-    replies = simulate(only: [], () => tasks.map_index(3, i => {
-      if i < 2 { return upload("K", sample) }
-      if delay > 0ms { wait(delay) }
-      delete(old_address)
-    }))
-
-    expect replies[2].status() == 303
-    for reply in replies[..2] {
-      if is_damaged and reply.status() == 409 {
-        expect reply.contains(old_address)
-      } else if reply.header("location") == old_address {
-        expect not is_damaged
-      } else {
-        expect anonymous().get("{reply.header("location")}/capture").body == sample
-      }
-    }
-  })
-}
-
-// Sends only the head of a request, which is enough for it to be refused by its length.
-fn declare_body(path: Str, length: Int) -> Reply {
-  head = "POST {path} HTTP/1.1\r\nhost: localhost\r\ncontent-length: {length}\r\n"
-  scenarios.write(path, "{head}content-type: multipart/form-data; boundary=b\r\n\r\n", 1s)[0]
-}
-
-// A shorter request is read before it's refused, and test/largest.sh tries that.
-type LongRequest = Int where (16 << 20) + 65_536 < it <= 1 << 50
-
-test "an upload is told the limit however large it is" (length: LongRequest) {
-  with_server(() => {
-    refused = declare_body("/replays", length)
-    expect refused.status() == 413
-    expect messages(refused.body) == ["A capture may have 16 MiB at most."]
-  })
-}
-
-test "what's too large for another reason isn't blamed on a capture" {
-  with_server(() => {
-    for refused in [
-      declare_body("{replay_of("K1", sample)}/delete", 20_000_000),
-      post_form(List.filled(1_001, multipart.Part.field("note", "x"))),
-    ] {
-      expect refused.status() == 413 and not refused.contains("16 MiB")
-    }
-  })
 }
