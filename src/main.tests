@@ -3,14 +3,14 @@ import codec
 import sha256
 import tasks
 import server/rules
-import server/scenarios { anonymous, power_loss, start, wait }
+import server/scenarios { anonymous, power_loss, start }
 import ./report
 import ./scenes/captures {
   every_fate, kiln_3, long_capture, missed_line, one_lost, sample, seven_pages, slow_acks,
 }
 import ./scenes/console {
-  Sheet, between, delete, form_values, frame_rows, gap_rows, link_of, linked_steps, listed_count,
-  messages, page_at, replay_of, sheet_rows, spreadsheet, table_headings, table_rows, target, upload,
+  Sheet, between, form_values, frame_rows, gap_rows, link_of, linked_steps, messages, page_at,
+  replay_of, sheet_rows, spreadsheet, table_headings, table_rows, target, views,
 }
 
 with scenarios
@@ -22,41 +22,6 @@ pub fn with_quota(quota: attachments.Options, scenario: fn()) {
     serve(quota)
     0
   }, scenario)
-}
-
-test "a new console has no captures" {
-  with_server(() => {
-    expect anonymous().get("/").contains("There are no captures here.")
-  })
-}
-
-test "an unknown address gets a page that says so" {
-  with_server(() => {
-    reply = anonymous().get("/nowhere")
-    expect reply.status() == 404 and reply.header("content-type").starts_with("text/html")
-  })
-}
-
-test "whatever fails, a deletion takes all of a replay or none of it" {
-  with_server(() => {
-    address = replay_of("K1", sample)
-    reply = simulate(() => delete(address))
-    paths = ["", "/capture", "/links/zone-1", "/links/flue/events.csv"]
-    statuses = paths.map(path => anonymous().get("{address}{path}").status())
-    is_kept = listed_count() == 1
-    expect statuses == List.filled(4, if is_kept { 200 } else { 404 })
-    expect not (is_kept and reply.end is :status(303))
-  })
-}
-
-test "the list has the newest first, and leads on to older ones" {
-  with_server(() => {
-    addresses = List.filled_by(51, i => replay_of("K{i}", sample))
-    newest = page_at("/")
-    expect newest.contains(addresses[50]) and not newest.contains(addresses[0])
-    older = newest.cut_text("<nav><a href='").1?.cut('\'').0 else panic("there's no link")
-    expect anonymous().get(older).contains(addresses[0])
-  })
 }
 
 test "a link's page shows the window at each step, with timeouts and anomalies" {
@@ -96,41 +61,6 @@ test "a long link's pages have every step, and lead to its anomalies and timeout
     last = page_at("{address}?page=3")
     expect last.contains("?page=2'>Previous") and not last.contains("Next")
     expect not last.contains("Earlier") and not last.contains("Later")
-  })
-}
-
-test "each total is shown under its own name" {
-  // No two of link a's totals are equal. It releases 2 frames, and has 4 waiting and 6 in its
-  // window.
-  capture = """
-    link a window=6 timeout=100
-    link b window=9 timeout=50
-    {"0 a send\n".repeat(12)}
-    0 a recv 0
-    0 a recv 1
-    0 a recv 2
-    0 a ack 1
-    {"750 a ack 99\n".repeat(5)}
-    {"0 b recv 99\n".repeat(11)}
-    """
-
-  with_server(() => {
-    address = replay_of("K1", capture)
-    expect table_headings("/") == "Kiln|Uploaded|Links|Anomalies"
-    expect table_rows("/")[0].starts_with("K1|2027-03-01 09:00:")
-    expect table_rows("/")[0].ends_with(" UTC|2|16")
-    expect table_headings(address)
-      == "Link|Window size|Frames|Sent|Passed on|Timeouts|Retransmissions|Anomalies|Views"
-    expect table_rows(address) == ["a|6|12|8|3|7|42|5|Frames Gaps", "b|9|0|0|0|0|0|11|Frames Gaps"]
-
-    overview = between(page_at("{address}/links/a"), "<p>", "</p>")[0]
-    expect overview.lines() == [
-      "Window size 6, timeout 100 ms.",
-      "The receiver passed on 3 of 12 frames,",
-      "with 7 timeouts,",
-      "42 retransmissions",
-      "and 5 anomalies.",
-    ]
   })
 }
 
@@ -232,42 +162,6 @@ test "engineers who download a long link at once each get every step of it, and 
     }
   })
 }
-
-test "deleting a replay takes its pages and capture, and leaves another kiln's copy" {
-  with_server(() => {
-    (gone, kept) = (replay_of("K1", sample), replay_of("K2", sample))
-    expect delete(gone).status() == 303
-    expect delete(gone).status() == 404
-    wait(1h)
-    for path in ["", "/capture", "/links/zone-1", "/links/zone-1/events.csv"] {
-      expect anonymous().get("{gone}{path}").status() == 404
-      expect anonymous().get("{kept}{path}").status() == 200
-    }
-  })
-}
-
-test "another site's form can't delete a replay" {
-  with_server(() => {
-    address = replay_of("K1", sample)
-    forged = delete(address, anonymous().with_header("sec-fetch-site", "cross-site"))
-    expect forged.status() == 403 and listed_count() == 1
-  })
-}
-
-test "a download that races a deletion is whole, or isn't found" {
-  with_server(() => {
-    address = replay_of("K1", long_capture())
-    whole = anonymous().get("{address}/links/a/events.csv").body
-    replies = simulate(only: [], () => tasks.map_index(2, i => {
-      if i == 0 { anonymous().get("{address}/links/a/events.csv") } else { delete(address) }
-    }))
-
-    expect replies[0].status() == 404 or replies[0].body == whole
-    expect replies[1].status() == 303
-  })
-}
-
-const views: List<Text> = ["frames", "frames.csv", "gaps", "gaps.csv"]
 
 test "the sample's frames have their times, delays and fates" {
   with_server(() => {
@@ -562,25 +456,6 @@ test "the sample's spreadsheets are byte for byte what earlier versions gave" {
   })
 }
 
-test "views that race each other and a deletion are whole, or aren't found" {
-  with_server(() => {
-    // This has two pages of steps, but few rows, so that many orders can be tried.
-    address = replay_of(
-      "K1",
-      "link a window=1 timeout=5\n{"0 a send\n".repeat(2)}{"1 a recv 0\n".repeat(199)}",
-    )
-    paths = views.map(view => "{address}/links/a/{view}")
-    whole = paths.map(path => copy anonymous().get(path).body)
-    replies = simulate(only: [], () => tasks.map_index(5, i => {
-      if i < 4 { anonymous().get(paths[i]) } else { delete(address) }
-    }))
-
-    for i, body in whole { expect replies[i].status() == 404 or replies[i].body == body }
-    expect replies[4].status() == 303
-    for path in paths { expect anonymous().get(path).status() == 404 }
-  })
-}
-
 // Returns the rows of a link's events, without their details.
 fn event_rows(link: Str) -> List<Text> {
   sheet_rows(link, :events).map(row => copy row.cut_last('|').0)
@@ -822,7 +697,7 @@ test "for any traffic, the notice is that of the first missing frame's row, if i
   })
 }
 
-const cr_in_payload = "link a window=2 timeout=100\n0 a send p\rq"
+pub const cr_in_payload = "link a window=2 timeout=100\n0 a send p\rq"
 
 // Saves that capture as earlier versions did.
 fn save_with_cr() {
@@ -842,7 +717,8 @@ fn save_with_cr() {
   }
 }
 
-test "a stored replay with a CR in a payload keeps its pages and spreadsheets" {
+// Runs a scene on a server whose only replay is of that capture, for kiln K1.
+pub fn with_earlier_replay(scenario: fn()) {
   scenarios.run(
     () => {
       if Env.get("EARLIER") == "yes" { save_with_cr() } else { _ = main() }
@@ -851,22 +727,7 @@ test "a stored replay with a CR in a payload keeps its pages and spreadsheets" {
     settings: ["EARLIER=yes"],
     () => {
       start(["EARLIER=no"])
-      address = target("/", "K1") else panic("it's listed")
-      for page in ["", "/links/a", "/links/a/frames", "/links/a/gaps"] {
-        expect anonymous().get("{address}{page}").status() == 200
-      }
-
-      rows = Sheet.all.flat_map(sheet => {
-        spreadsheet("{address}/links/a", sheet).lines()[1..].map(row => row.replace("\r", "<CR>"))
-      })
-
-      expect rows == [
-        `"1","0","2","sent","0","0","p<CR>q","0","1","0","0","0","no",""`,
-        `"0","0","p<CR>q","0","0","","","","","0","unanswered"`,
-        "missing,0,0,1,0,,,unanswered",
-      ]
-      expect anonymous().get("{address}/capture").body == cr_in_payload
-      expect upload("K1", cr_in_payload).status() == 400
+      scenario()
     },
   )
 }

@@ -131,3 +131,6 @@ pub fn form_values(address: Str) -> List<Text> {
     "{between(input, `name="`, `"`)[0]}={between(input, `value="`, `"`)[0]}"
   })
 }
+
+// The addresses under a link that can be narrowed.
+pub const views: List<Text> = ["frames", "frames.csv", "gaps", "gaps.csv"]
