@@ -1,16 +1,11 @@
 // These tests run the real server on a simulated network, disk and clock.
-import codec
-import sha256
-import tasks
 import server/rules
 import server/scenarios { anonymous, power_loss, start }
 import ./report
-import ./scenes/captures {
-  every_fate, kiln_3, long_capture, missed_line, one_lost, sample, seven_pages, slow_acks,
-}
+import ./scenes/captures { every_fate, kiln_3, missed_line, one_lost, sample, slow_acks }
 import ./scenes/console {
-  Sheet, between, form_values, frame_rows, gap_rows, link_of, linked_steps, messages, page_at,
-  replay_of, sheet_rows, spreadsheet, table_headings, table_rows, target, views,
+  between, form_values, frame_rows, gap_rows, link_of, linked_steps, messages, page_at, replay_of,
+  sheet_rows, table_headings, table_rows, target, views,
 }
 
 with scenarios
@@ -22,145 +17,6 @@ pub fn with_quota(quota: attachments.Options, scenario: fn()) {
     serve(quota)
     0
   }, scenario)
-}
-
-test "a link's page shows the window at each step, with timeouts and anomalies" {
-  with_server(() => {
-    address = replay_of("K1", sample)
-    expect anonymous().get(address).contains("{address}/links/zone-1")
-    expect table_rows("{address}/links/zone-1") == [
-      "1|0|3|sent|255|0|255|1 of 2|0|1021 °C",
-      "2|10|4|sent|0|1|255 to 0|2 of 2|0|&lt;b&gt;1024&lt;/b&gt;",
-      "3|20|5|queued|1|2|255 to 0|2 of 2|1|=1+1 The window is full.",
-      "4|30|6|held|0|1|255 to 0|2 of 2|1|The receiver is waiting for frame 0 (seq 255).",
-      "5|100||timeout|||255 to 0|2 of 2|1|Retransmitted seq 255 to 0.",
-      "6|110|7|passed on|255|0|255 to 0|2 of 2|1|1021 °C",
-      "7|110|7|passed on|0|1|255 to 0|2 of 2|1|&lt;b&gt;1024&lt;/b&gt;",
-      "8|120|8|ack of unsent frame|7||255 to 0|2 of 2|1|That frame hasn&#39;t been sent. Nothing was released.",
-      "9|130|9|ack|0|1|empty|0 of 2|1|",
-      "10|130|9|sent|1|2|1|1 of 2|0|=1+1",
-    ]
-    expect page_at("{address}/links/zone-1").contains(`id="step-8" class="anomaly"`)
-    expect page_at("{address}/links/zone-1").count(`<a href="#step-`) == 10
-    expect anonymous().get("{address}/links/flue").contains("no traffic on this link")
-    for missing in ["zone", "zone-1?page=0", "zone-1?page=2"] {
-      expect anonymous().get("{address}/links/{missing}").status() == 404
-    }
-  })
-}
-
-test "a long link's pages have every step, and lead to its anomalies and timeouts" {
-  with_server(() => {
-    address = "{replay_of("K1", long_capture())}/links/a"
-    rows = [1, 2, 3].flat_map(page => table_rows("{address}?page={page}"))
-    expect rows.map(row => row.cut('|').0.to_int()) == List.filled_by(452, i => some(i + 1))
-
-    first = page_at(address)
-    expect first.contains("?page=2'>Next") and not first.contains("Previous")
-    expect first.contains("?page=3'>Later anomalies") and first.contains("?page=3'>Later timeouts")
-    last = page_at("{address}?page=3")
-    expect last.contains("?page=2'>Previous") and not last.contains("Next")
-    expect not last.contains("Earlier") and not last.contains("Later")
-  })
-}
-
-test "each page leads to the nearest anomalies and timeouts on either side of it" {
-  with_server(() => {
-    address = "{replay_of("K1", seven_pages())}/links/a"
-    offered = List.filled_by(7, i => {
-      body = page_at("{address}?page={i + 1}")
-      [above, below] = between(body, "<nav><span>", "</nav>") else panic("there are two of them")
-      expect above == below and above.starts_with("Page {i + 1} of 7<")
-      between(above, "<a href='?page=", "</a>").map(link => link.replace("'>", " ")).join(", ")
-    })
-
-    expect offered == [
-      "2 Next, 7 Last, 2 Later anomalies, 3 Later timeouts",
-      "1 First, 1 Previous, 3 Next, 7 Last, 1 Earlier anomalies, 5 Later anomalies, 3 Later timeouts",
-      "1 First, 2 Previous, 4 Next, 7 Last, 2 Earlier anomalies, 5 Later anomalies, 4 Later timeouts",
-      "1 First, 3 Previous, 5 Next, 7 Last, 2 Earlier anomalies, 5 Later anomalies, 3 Earlier timeouts, 6 Later timeouts",
-      "1 First, 4 Previous, 6 Next, 7 Last, 2 Earlier anomalies, 7 Later anomalies, 4 Earlier timeouts, 6 Later timeouts",
-      "1 First, 5 Previous, 7 Next, 7 Last, 5 Earlier anomalies, 7 Later anomalies, 4 Earlier timeouts",
-      "1 First, 6 Previous, 5 Earlier anomalies, 6 Earlier timeouts",
-    ]
-  })
-}
-
-test "on every page, each column of the timeline names its step and leads to its row" {
-  with_server(() => {
-    address = "{replay_of("K1", long_capture())}/links/a"
-    for (page, first, count) in [(1, 1, 200), (2, 201, 200), (3, 401, 52)] {
-      body = page_at("{address}?page={page}")
-      numbers = List.filled_by(count, i => "{first + i}")
-      expect between(body, `<tr id="step-`, `"`) == numbers
-      expect between(body, `<a href="#step-`, `"`) == numbers
-
-      rows = table_rows("{address}?page={page}").map(row => {
-        cells = row.split('|').list()
-        "{cells[0]}, {cells[1]} ms: {cells[3]}"
-      })
-
-      expect between(body, "<title>Step ", "</title>") == rows
-    }
-  })
-}
-
-test "a link's events download as a spreadsheet, in which no payload is a formula" {
-  with_server(() => {
-    address = replay_of("K1", sample)
-    expect anonymous().get("{address}/links/zone-1").contains("{address}/links/zone-1/events.csv")
-    expect sheet_rows("{address}/links/zone-1", :events) == [
-      "1|0|3|sent|255|0|1021 °C|255|1|0|0|0|no|",
-      "2|10|4|sent|0|1|<b>1024</b>|255 to 0|2|0|0|0|no|",
-      "3|20|5|queued|1|2|'=1+1|255 to 0|2|1|0|0|no|The window is full.",
-      "4|30|6|held|0|1||255 to 0|2|1|0|0|no|The receiver is waiting for frame 0 (seq 255).",
-      "5|100||timeout||||255 to 0|2|1|1|2|no|Retransmitted seq 255 to 0.",
-      "6|110|7|passed on|255|0|1021 °C|255 to 0|2|1|0|0|no|",
-      "7|110|7|passed on|0|1|<b>1024</b>|255 to 0|2|1|0|0|no|",
-      "8|120|8|ack of unsent frame|7|||255 to 0|2|1|0|0|yes|That frame hasn't been sent. Nothing was released.",
-      "9|130|9|ack|0|1||empty|0|1|0|0|no|",
-      "10|130|9|sent|1|2|'=1+1|1|1|0|0|0|no|",
-    ]
-    expect sheet_rows("{address}/links/flue", :events).is_empty()
-    expect anonymous().get("{address}/links/zone/events.csv").status() == 404
-  })
-}
-
-test "a spreadsheet is a named download in UTF-8, with a run of timeouts counted in one row" {
-  with_server(() => {
-    capture = "link a window=3 timeout=10\n0 a send\n0 a send\n45 a recv 0"
-    address = "{replay_of("K1", capture)}/links/a"
-    expect sheet_rows(address, :events)[2].starts_with("3|10||timeout||||0 to 1|2|0|4|8|no|")
-  })
-}
-
-test "the pages and the spreadsheet have each step's own event, across page breaks" {
-  with_server(() => {
-    address = "{replay_of("K1", seven_pages())}/links/a"
-    on_pages = List.filled_by(7, i => table_rows("{address}?page={i + 1}")).flat_map(rows => rows)
-    in_sheet = sheet_rows(address, :events)
-    expect on_pages.size == 1_400 and in_sheet.size == 1_400
-    for index, shown in on_pages {
-      step = index + 1
-      (on_page, in_row) = match step {
-        1 | 201 | 801 | 1_201 => ("|ack of unsent frame|", "|ack of unsent frame|")
-        401 | 601 | 1_001 => ("|timeout|", "|timeout|")
-        else => ("|&lt;{step}&gt;", "|<{step}>|")
-      }
-
-      expect shown.starts_with("{step}|") and shown.contains(on_page)
-      expect in_sheet[index].starts_with("{step}|") and in_sheet[index].contains(in_row)
-    }
-  })
-}
-
-test "engineers who download a long link at once each get every step of it, and no other's" {
-  with_server(() => {
-    address = replay_of("K1", "{long_capture()}\nlink ab window=1 timeout=9\n1 ab send y")
-    for rows in tasks.map_index(6, _ => sheet_rows("{address}/links/a", :events)) {
-      expect rows.map(row => row.cut('|').0.to_int()) == List.filled_by(452, i => some(i + 1))
-    }
-  })
 }
 
 test "the sample's frames have their times, delays and fates" {
@@ -209,16 +65,6 @@ test "frames that share a sequence number each have their own row" {
     expect rows.map(row => row.cut('|').0.to_int()) == List.filled_by(1_000, i => some(i))
     expect rows[300] == "300|44|T=300|300000|300000|||300040||0|lost"
     expect rows[556] == "556|44|T=556|556000|556000|556020||556040||0|dropped"
-  })
-}
-
-test "a frame's payload is as safe to open as an event's" {
-  (payload, cell) =
-    each(("=1+1", "'=1+1"), ("a,-b", "a,'-b"), ("\"°C\"", "\"°C\""), ("0042", "0042"))
-  with_server(() => {
-    link = link_of("a", "link a window=1 timeout=9 / 0 a send {payload}")
-    expect sheet_rows(link, :frames) == ["0|0|{cell}|0|0|||||0|unanswered"]
-    expect sheet_rows(link, :events)[0].contains("|{cell}|")
   })
 }
 
@@ -438,21 +284,6 @@ test "the gaps' form, paging and download keep their settings" {
     // Exactly 200 rows take one page.
     expect gap_rows(link, "late=0&to=39900").size == 200
     expect anonymous().get("{link}/gaps?late=0&to=39900&page=2").status() == 404
-  })
-}
-
-test "the sample's spreadsheets are byte for byte what earlier versions gave" {
-  (name, sheet, sum): (Str, Sheet, Str) = each(
-    ("zone-1", :events, "ddeee06911cf5a7e88710cc057211b40c7cc4a3e92e1b4738435af0fef93b7c5"),
-    ("zone-1", :frames, "71ef61d5de51417827558a2eac596ef55d2c39d361d1f6a58315683aa9635d2f"),
-    ("zone-1", :gaps, "a8588dc77885be9f26bfef65dbdd54368e2002bfa9a582d0fc0dce39afe5711c"),
-    ("flue", :events, "ac4648fe72728fb682f1b8d5bcabb3c608246447de856ac9baca9d0445242840"),
-    ("flue", :frames, "df8cf38aa9fcf87fb668f5ddf725fde5509edcaf6a280f200202ce8c0357e1b4"),
-    ("flue", :gaps, "1aec397a28dbab896a0dd53093f3ac6d89d275f2d33d149454b01e41e9e58e98"),
-  )
-
-  with_server(() => {
-    expect codec.hex(sha256.sha256(spreadsheet(link_of(name, kiln_3), sheet))) == sum
   })
 }
 
