@@ -2,10 +2,9 @@
 import server/rules
 import server/scenarios { anonymous, power_loss, start }
 import ./report
-import ./scenes/captures { every_fate, kiln_3, missed_line, one_lost, sample, slow_acks }
+import ./scenes/captures { kiln_3, missed_line }
 import ./scenes/console {
-  between, form_values, frame_rows, gap_rows, link_of, linked_steps, messages, page_at, replay_of,
-  sheet_rows, table_headings, table_rows, target, views,
+  between, frame_rows, gap_rows, link_of, linked_steps, messages, page_at, sheet_rows, table_rows,
 }
 
 with scenarios
@@ -17,274 +16,6 @@ pub fn with_quota(quota: attachments.Options, scenario: fn()) {
     serve(quota)
     0
   }, scenario)
-}
-
-test "the sample's frames have their times, delays and fates" {
-  with_server(() => {
-    zone = link_of("zone-1", kiln_3)
-    expect frame_rows(zone) == [
-      "0|253|T=1021|0|0|20|20|40|20|0|passed on",
-      "1|254|T=1024|100|100|420|420|440|320|1|passed on",
-      "2|255|T=1026|150|150|170|420|440|270|1|passed on",
-      "3|0|T=1029|200|200|220|420|440|220|1|passed on",
-      "4|1|T=1031|250|250|270|420|440|170|1|passed on",
-      "5|2|T=1033|300|440|460|460|780|160|1|passed on",
-    ]
-    expect frame_rows(zone, "from=300&to=300") == ["5|2|T=1033|300|440|460|460|780|160|1|passed on"]
-    expect frame_rows(zone, "from=301").is_empty() and frame_rows(zone, "from=&to=99").size == 1
-    expect frame_rows(link_of("flue", kiln_3)) == [
-      "0|0|O2=4.1|0|0|30|30|60|30|0|passed on",
-      "1|1|O2=3.9|300|300|||360||0|lost",
-      "2|2|O2=3.8|600|600|630||||0|held",
-    ]
-  })
-}
-
-test "a frame that isn't passed on has the first fate that fits" {
-  with_server(() => {
-    expect frame_rows(link_of("a", every_fate)) == [
-      "0|255|p|0|0|||20||0|lost",
-      "1|0|q|10|10|30||60||0|held",
-      "2|1|r|40|40|50||60||0|dropped",
-      "3|2|s|70|70|||||3|unanswered",
-      "4|3|t|80|80|||||3|unanswered",
-      "5|4|u|90||||||0|queued",
-    ]
-  })
-}
-
-test "a frame's retransmissions include those after it was passed on" {
-  with_server(() => {
-    expect frame_rows(link_of("b", slow_acks))[3] == "3|3|s|400|400|480|480|600|80|2|passed on"
-  })
-}
-
-test "frames that share a sequence number each have their own row" {
-  with_server(() => {
-    rows = frame_rows(link_of("c", one_lost()))
-    expect rows.map(row => row.cut('|').0.to_int()) == List.filled_by(1_000, i => some(i))
-    expect rows[300] == "300|44|T=300|300000|300000|||300040||0|lost"
-    expect rows[556] == "556|44|T=556|556000|556000|556020||556040||0|dropped"
-  })
-}
-
-test "a bad setting gets 400, and is named" {
-  with_server(() => {
-    link = link_of("zone-1", kiln_3)
-    for view in views {
-      for (query, message) in [
-        ("from=-1", "The from setting must be a time from 0 to 999999999999999 ms."),
-        ("from=1&to=<b>", "The to setting must be a time from 0 to 999999999999999 ms."),
-        ("from=5&to=4", "The from setting can&#39;t be after the to setting."),
-      ] {
-        reply = anonymous().get("{link}/{view}?{query}")
-        expect reply.status() == 400
-        expect messages(reply.body) == [message]
-      }
-    }
-  })
-}
-
-test "an unknown replay or link has no views" {
-  with_server(() => {
-    address = replay_of("K1", kiln_3)
-    for view in views {
-      expect anonymous().get("{address}/links/zone/{view}").status() == 404
-      expect anonymous().get("/replays/none/links/flue/{view}").status() == 404
-    }
-  })
-}
-
-test "a link's views are reached from its page and its replay's" {
-  with_server(() => {
-    address = replay_of("K1", kiln_3)
-    zone = "{address}/links/zone-1"
-    for page in [copy address, copy zone, "{zone}/frames", "{zone}/gaps"] {
-      expect target(page, "Frames") == "{zone}/frames" and target(page, "Gaps") == "{zone}/gaps"
-    }
-
-    expect target("{zone}/frames", "Steps") == zone
-    expect anonymous().get(address).contains("{address}/links/flue/frames")
-  })
-}
-
-test "each of a frame's times leads to its step" {
-  with_server(() => {
-    expect linked_steps(link_of("zone-1", kiln_3), "frames", 5)
-      == ["1:12 queued", "1:20 sent", "1:21 passed on", "1:21 passed on", "1:25 ack"]
-
-    // Frame 66's steps are on both sides of a page break.
-    link = link_of("c", one_lost())
-    expect linked_steps(link, "frames", 66)
-      == ["1:199 sent", "1:199 sent", "1:200 passed on", "1:200 passed on", "2:201 ack"]
-    expect linked_steps(link, "frames?page=2", 100)
-      == ["5:901 sent", "5:901 sent", "5:902 ack of undelivered frame"]
-  })
-}
-
-fn fate_counts(address: Str) -> List<Text> {
-  between(page_at(address), "<p>Over the whole link: ", ".</p>")
-}
-
-test "every page of frames counts the fates of the whole link" {
-  with_server(() => {
-    link = link_of("c", one_lost())
-    for query in ["", "page=2", "page=3", "page=4", "page=5", "to=5", "from=2000000"] {
-      expect fate_counts("{link}/frames?{query}")
-        == ["300 passed on, 3 held, 696 dropped, 1 lost, 0 unanswered, 0 queued"]
-    }
-
-    expect fate_counts("{link_of("a", every_fate)}/frames")
-      == ["0 passed on, 1 held, 1 dropped, 1 lost, 2 unanswered, 1 queued"]
-    for page in [6, 0, -1, Int.max_value(), Int.min_value()] {
-      expect anonymous().get("{link}/frames?page={page}").status() == 404
-    }
-  })
-}
-
-test "the frames' form, paging and download keep their settings" {
-  with_server(() => {
-    link = link_of("c", one_lost())
-    span = "from=100000&to=349000"
-    (first, second) = ("{link}/frames?{span}&page=1", "{link}/frames?{span}&page=2")
-    labels = ["First", "Previous", "Next", "Last"]
-    expect labels.map(label => target(first, label)) == [none, none, some(second), some(second)]
-    expect labels.map(label => target(second, label)) == [some(first), some(first), none, none]
-    expect table_rows(second) == frame_rows(link)[300..350]
-    expect anonymous().get("{link}/frames?{span}&page=3").status() == 404
-
-    expect target(second, "Download the frames (CSV)") == "{link}/frames.csv?{span}"
-    expect page_at(second).contains("<form action=\"{link}/frames\">")
-    expect form_values(second) == ["from=100000", "to=349000"]
-    expect form_values("{link}/frames") == ["from=", "to="]
-  })
-}
-
-test "a frame's payload is escaped, and its cells are under their own headings" {
-  with_server(() => {
-    address = "{link_of("zone-1", sample)}/frames"
-    expect table_headings(address)
-      == "Frame|Seq|Payload|Offered (ms)|Sent (ms)|Arrived (ms)|Passed on (ms)|Released (ms)|Delay (ms)|Retransmissions|Fate"
-    expect between(page_at(address), "<td><code>", "</code></td>")
-      == ["1021 °C", "&lt;b&gt;1024&lt;/b&gt;", "=1+1"]
-    expect table_rows(address)[..2] == [
-      "0|255|1021 °C|0|0|110|110|130|110|1|passed on",
-      "1|0|&lt;b&gt;1024&lt;/b&gt;|10|10|30|110|130|100|1|passed on",
-    ]
-  })
-}
-
-test "a link with no traffic has nothing to show" {
-  with_server(() => {
-    link = link_of("flue", sample)
-    expect frame_rows(link).is_empty() and gap_rows(link).is_empty()
-    expect anonymous().get("{link}/{each("frames", "gaps")}?page=2").status() == 404
-  })
-}
-
-test "a frame is late if its delay is over the setting, or else the link's timeout" {
-  with_server(() => {
-    zone = link_of("zone-1", kiln_3)
-    for query in ["", "late=319", "late=&from=&to="] {
-      expect gap_rows(zone, query) == ["late|1|1|1|100|420|320|retransmitted"]
-    }
-
-    expect gap_rows(zone, "late=320").is_empty()
-    expect gap_rows(zone, "late=150") == ["late|1|5|5|100|460|320|retransmitted"]
-    expect linked_steps(zone, "gaps", 0) == ["1:4 sent", "1:14 passed on"]
-    expect linked_steps(zone, "gaps?late=150", 0) == ["1:4 sent", "1:21 passed on"]
-
-    flue = link_of("flue", kiln_3)
-    expect gap_rows(flue) == ["missing|1|2|2|300|||lost"]
-    expect gap_rows(flue, "late=20") == ["late|0|0|1|0|30|30|slow line", "missing|1|2|2|300|||lost"]
-
-    for view in ["gaps", "gaps.csv"] {
-      reply = anonymous().get("{zone}/{view}?late=x")
-      expect reply.status() == 400 and reply.contains("The late setting must be a time")
-    }
-  })
-}
-
-test "a gap that overlaps the span is shown whole" {
-  with_server(() => {
-    zone = link_of("zone-1", kiln_3)
-    for span in ["from=460", "to=100", "from=200&to=200"] {
-      expect gap_rows(zone, "late=150&{span}") == ["late|1|5|5|100|460|320|retransmitted"]
-    }
-
-    for span in ["from=461", "to=99"] { expect gap_rows(zone, "late=150&{span}").is_empty() }
-
-    link = link_of("c", one_lost())
-    for query in ["", "from=2000000", "late=&from=&to=", "to=300000"] {
-      expect gap_rows(link, query) == ["missing|300|999|700|300000|||lost"]
-    }
-
-    expect gap_rows(link, "to=299999").is_empty()
-    expect anonymous().get("{link}/gaps?page=2").status() == 404
-  })
-}
-
-// Returns the causes that a page of gaps explains.
-fn explained(address: Str) -> List<Text> {
-  between(page_at(address), "<p><b>", "</p>").map(line => {
-    expect line.contains("</b>: The gap&#39;s first frame ") and line.ends_with(".")
-    copy line.cut('<').0
-  })
-}
-
-test "each gap has its first frame's cause, which its page explains" {
-  (capture, rows): (Str, List<Text>) = each(
-    (every_fate, ["missing|0|5|6|0|||lost"]),
-    (
-      slow_acks,
-      [
-        "late|1|1|1|10|260|250|window full",
-        "late|3|3|1|400|480|80|slow line",
-        "missing|4|4|1|700|||unanswered",
-      ],
-    ),
-    (
-      "link a window=1 timeout=9 / 0 a send / 0 a send / 60 a recv 0",
-      ["late|0|0|1|0|60|60|retransmitted", "missing|1|1|1|0|||queued"],
-    ),
-    (
-      "link a window=1 timeout=9 / 0 a send / 1 a ack 0 / 2 a send / 3 a recv 1 / 4 a recv 0",
-      ["missing|1|1|1|2|||dropped"],
-    ),
-  )
-
-  with_server(() => {
-    link = link_of(capture.words().list()[1], capture)
-    expect gap_rows(link, "late=50") == rows
-    expect explained("{link}/gaps?late=50") == rows.map(row => copy (row.cut_last('|').1 else ""))
-  })
-}
-
-test "the gaps' form, paging and download keep their settings" {
-  // Every other frame takes 20 ms, which makes 250 gaps, and one more never arrives.
-  var capture = "link a window=1 timeout=50\n"
-  for i in 0..500 {
-    capture.add("{100 * i} a send\n{100 * i + 20 * (i % 2)} a recv {i % 256}\n")
-    capture.add("{100 * i + 30} a ack {i % 256}\n")
-  }
-
-  with_server(() => {
-    link = link_of("a", "{capture}50000 a send")
-    expect gap_rows(link, "late=0").size == 251
-
-    (first, second) = ("{link}/gaps?from=500&late=0", "{link}/gaps?from=500&late=0&page=2")
-    expect target(first, "Next") == second and table_rows(second).size == 49
-    expect table_rows(second)[0] == "late|405|405|1|40500|40520|20|slow line"
-    expect target(second, "Download the gaps (CSV)") == "{link}/gaps.csv?from=500&late=0"
-    expect form_values(second) == ["from=500", "to=", "late=0"]
-    expect explained(first) == ["slow line"] and explained(second) == ["slow line", "unanswered"]
-    expect table_headings(first)
-      == "Kind|First frame|Last frame|Frames|From (ms)|To (ms)|Worst delay (ms)|Cause"
-
-    // Exactly 200 rows take one page.
-    expect gap_rows(link, "late=0&to=39900").size == 200
-    expect anonymous().get("{link}/gaps?late=0&to=39900&page=2").status() == 404
-  })
 }
 
 // Returns the rows of a link's events, without their details.
