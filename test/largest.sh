@@ -1,25 +1,7 @@
 #!/bin/sh
 # Takes the largest capture through every route of the built server, with a kill in between.
 set -e
-
-start() {
-  "$PROGRAM" >>server.log 2>&1 &
-  server=$!
-  for _ in $(seq 300); do
-    if curl -sf -o /dev/null "$URL/healthz"; then return; fi
-    sleep 0.1
-  done
-  fail "the server didn't start"
-}
-
-fail() {
-  echo "$1" >&2
-  cat server.log >&2
-  exit 1
-}
-
-expect() { [ "$2" = "$3" ] || fail "$1: expected $2, got $3"; }
-status() { curl -s -o reply -w '%{http_code}' "$@"; }
+. "$(dirname "$0")/helpers.sh"
 
 # The shortest records, with each frame queued and later sent, make about as many steps as a
 # capture can. Each acknowledgment releases a full window.
@@ -33,13 +15,11 @@ awk -v acks=$acks -v frames=$frames 'BEGIN {
 size=$(wc -c <capture.txt)
 head -c $((16 * 1024 * 1024 - size)) /dev/zero | tr '\0' '\n' >>capture.txt
 
-trap 'kill -9 $server 2>/dev/null || true' EXIT
 start
 replay=$(curl -s -o reply -w '%{redirect_url}' -F kiln=K1 -F capture=@capture.txt "$URL/replays")
 [ -n "$replay" ] || fail "the upload was refused: $(tail -4 reply)"
 
-kill -9 $server
-wait $server || true
+crash
 start
 
 steps=$((frames + acks + frames - 127))
@@ -111,5 +91,4 @@ for size in $((16 * 1024 * 1024 + 1)) 19000000 40000000; do
   done
 done
 
-kill $server
-wait $server
+stop

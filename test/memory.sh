@@ -1,27 +1,10 @@
 #!/bin/sh
 # Fills the built server's memory with replays. An upload that doesn't fit has to get 507.
 set -e
-
-start() {
-  STET_MEMORY=$1 DATA=data-$1 "$PROGRAM" >server.log 2>&1 &
-  server=$!
-  for _ in $(seq 300); do
-    if curl -sf -o /dev/null "$URL/healthz"; then return; fi
-    sleep 0.1
-  done
-  fail "the server didn't start"
-}
-
-fail() {
-  echo "$1" >&2
-  tail -20 server.log >&2
-  exit 1
-}
-
-expect() { [ "$2" = "$3" ] || fail "$1: expected $2, got $3"; }
+. "$(dirname "$0")/helpers.sh"
 
 # Prints the status of an upload for kiln $1 of the file $2, and keeps the reply.
-upload() { curl -s -o reply -w '%{http_code}' -F "kiln=$1" -F "capture=@$2" "$URL/replays"; }
+upload() { status -F "kiln=$1" -F "capture=@$2" "$URL/replays"; }
 
 # Uploads up to $2 captures of 1,000 links, for kilns that begin with $1, and stops at the first
 # that's refused. Prints the last one's status.
@@ -59,11 +42,9 @@ saved_or_refused() {
   esac
 }
 
-trap 'kill -9 $server 2>/dev/null || true' EXIT
-
 # With the lower limit, there's never room to receive the largest capture.
 for mib in 256 64; do
-  start ${mib}M
+  start STET_MEMORY=${mib}M DATA=data-${mib}M
 
   # Each round takes a fifth of the memory.
   answer=303
@@ -82,10 +63,8 @@ for mib in 256 64; do
   expect "its rows in the list" 0 "$(listed large)"
 
   # What was refused isn't found in the store later.
-  kill -9 $server
-  wait $server || true
-  start ${mib}M
+  crash
+  start STET_MEMORY=${mib}M DATA=data-${mib}M
   expect "its rows after a restart" 0 "$(listed large)"
-  kill $server
-  wait $server
+  stop
 done

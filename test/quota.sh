@@ -1,24 +1,7 @@
 #!/bin/sh
 # Fills the built server's 1 GiB quota to the byte, and frees some of it by a deletion.
 set -e
-
-start() {
-  "$PROGRAM" >>server.log 2>&1 &
-  server=$!
-  for _ in $(seq 300); do
-    if curl -sf -o /dev/null "$URL/healthz"; then return; fi
-    sleep 0.1
-  done
-  fail "the server didn't start"
-}
-
-fail() {
-  echo "$1" >&2
-  cat server.log >&2
-  exit 1
-}
-
-expect() { [ "$2" = "$3" ] || fail "$1: expected $2, got $3"; }
+. "$(dirname "$0")/helpers.sh"
 
 # Prints the status of an upload for kiln $1 of the file $2, and keeps the reply in $1.reply.
 upload() { curl -s -i -o "$1.reply" -w '%{http_code}\n' -F "kiln=$1" -F "capture=@$2" "$URL/replays"; }
@@ -31,7 +14,6 @@ capture $((16 * 1024 * 1024)) >large.txt
 capture $((8 * 1024 * 1024)) >half.txt
 capture 26 >tiny.txt
 
-trap 'kill -9 $server 2>/dev/null || true' EXIT
 start
 for i in $(seq 63); do expect "upload $i" 303 "$(upload "K$i" large.txt)"; done
 expect "half of the last 16 MiB" 303 "$(upload half half.txt)"
@@ -51,16 +33,14 @@ kept=$(replay_of K1)
 expect "a capture that's already here" 303 "$(upload K1 large.txt)"
 expect "its replay" "$kept" "$(replay_of K1)"
 
-kill -9 $server
-wait $server || true
+crash
 start
 expect "a tiny capture after a restart" 403 "$(upload tiny tiny.txt)"
 
 # A deletion frees just as much as its capture took.
-expect "the deletion" 303 "$(curl -s -o reply -w '%{http_code}' -X POST "$URL$(replay_of K2)/delete")"
+expect "the deletion" 303 "$(status -X POST "$URL$(replay_of K2)/delete")"
 expect "a capture in its place" 303 "$(upload new large.txt)"
 expect "a tiny capture after that" 403 "$(upload tiny tiny.txt)"
 curl -sf "$URL$kept/capture" | cmp - large.txt
 
-kill $server
-wait $server
+stop
