@@ -52,3 +52,9 @@ pub fn one_lost() -> Text {
 
 // Frame 1's recv line is missing.
 pub const missed_line = "link a window=4 timeout=100 / 0 a send p / 2 a recv 0 / 4 a ack 0 / 10 a send q / 14 a ack 1 / 20 a send r / 22 a recv 2 / 24 a ack 2"
+
+// This declares link a, and is ready for its records.
+pub const link_a = "link a window=2 timeout=100\n"
+
+// Link a has 700 frames, which are offered a millisecond apart from time 0.
+pub fn many_frames() -> Text { link_a + List.filled_by(700, at => "{at} a send\n").join("") }

@@ -10,8 +10,8 @@ pub fn post_form(parts: [multipart.Part]) -> Reply {
     .call_with_bytes("POST", "/replays", form.body)
 }
 
-pub fn upload(kiln: Str, capture: Str) -> Reply {
-  post_form([:field("kiln", kiln), :file("capture", "capture.txt", "text/plain", capture.bytes)])
+pub fn upload(kiln: Str, capture: [u8]) -> Reply {
+  post_form([:field("kiln", kiln), :file("capture", "capture.txt", "text/plain", capture)])
 }
 
 // Returns the address of the upload's replay.

@@ -3,8 +3,8 @@ import server/scenarios { anonymous }
 import ../main { with_server }
 import ./captures { every_fate, kiln_3, one_lost, slow_acks }
 import ./console {
-  between, form_values, gap_rows, link_of, linked_steps, page_at, table_headings, table_rows,
-  target,
+  between, form_values, gap_rows, link_of, linked_steps, messages, page_at, sheet_rows,
+  table_headings, table_rows, target,
 }
 
 with scenarios
@@ -84,6 +84,19 @@ test "each gap has its first frame's cause, which its page explains" {
     link = link_of(capture.words().list()[1], capture)
     expect gap_rows(link, "late=50") == rows
     expect explained("{link}/gaps?late=50") == rows.map(row => copy (row.cut_last('|').1 else ""))
+  })
+}
+
+test "a controller that restarts its numbering has gaps, with no anomaly and no notice" {
+  with_server(() => {
+    link = link_of(
+      "a",
+      "link a window=2 timeout=100 / 0 a send p / 10 a recv 0 / 20 a ack 0 / 1000 a send q / 1010 a recv 0 / 1020 a ack 0 / 2000 a send r / 2010 a recv 1 / 2020 a ack 1",
+    )
+    expect sheet_rows(link, :events).all(row => row.split('|').list()[12] == "no")
+    expect messages(page_at("{link}/gaps")).is_empty()
+    expect gap_rows(link)
+      == ["late|1|1|1|1000|2010|1010|retransmitted", "missing|2|2|1|2000|||unanswered"]
   })
 }
 

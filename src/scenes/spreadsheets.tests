@@ -5,8 +5,10 @@ import sha256
 import tasks
 import server/scenarios { anonymous }
 import ../main { with_server }
-import ./captures { kiln_3, long_capture, sample, seven_pages }
-import ./console { Sheet, link_of, replay_of, sheet_rows, spreadsheet, table_rows }
+import ./captures { kiln_3, link_a, long_capture, sample, seven_pages }
+import ./console {
+  Sheet, between, link_of, page_at, replay_of, sheet_rows, spreadsheet, table_rows,
+}
 
 with scenarios
 
@@ -75,6 +77,18 @@ test "a frame's payload is as safe to open as an event's" {
     link = link_of("a", "link a window=1 timeout=9 / 0 a send {payload}")
     expect sheet_rows(link, :frames) == ["0|0|{cell}|0|0|||||0|unanswered"]
     expect sheet_rows(link, :events)[0].contains("|{cell}|")
+  })
+}
+
+test "a formula inside a payload is guarded too, and the frames' page has it as it was written" {
+  payloads = ["dT\t-x", `"-x"`, "'=x", "a;=b", "-12.5"]
+  guarded: List<Text> = ["dT\t'-x", `"'-x"`, "''=x", "a;'=b", "-12.5"]
+  with_server(() => {
+    link = link_of("a", link_a + payloads.map(payload => "0 a send {payload}\n").join(""))
+    expect sheet_rows(link, :events).map(row => copy row.split('|').list()[6]) == guarded
+    expect sheet_rows(link, :frames).map(row => copy row.split('|').list()[2]) == guarded
+    expect between(page_at("{link}/frames"), "<td><code>", "</code></td>")
+      == ["dT\t-x", "&quot;-x&quot;", "&#39;=x", "a;=b", "-12.5"]
   })
 }
 

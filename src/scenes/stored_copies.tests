@@ -2,8 +2,8 @@
 import tasks
 import server/scenarios { anonymous, kill, start, wait }
 import ../main { with_server }
-import ./captures { sample }
-import ./console { delete, listed_count, replay_of, upload }
+import ./captures { link_a, sample }
+import ./console { delete, listed_count, page_at, replay_of, upload }
 
 with scenarios
 
@@ -46,6 +46,24 @@ test "an upload whose stored copy can't be read gets 409, until that replay is d
     address = replay_of("K", sample)
     expect address != old_address and anonymous().get("{address}/capture").body == sample
     expect replay_of("K", sample) == address
+  })
+}
+
+test "damage deep in a large copy is found, and another kiln's copy doesn't mend it" {
+  is_at_end = each(false, true)
+  capture = link_a.pad_end(1_000_000, '#')
+  with_server(() => {
+    _ = replay_of("K", capture)
+    damage_stored_copy(stored => {
+      var bytes = copy stored
+      bytes[if is_at_end { stored.size - 1 } else { 500_000 }] ^= 1
+      bytes
+    })
+
+    expect upload("K", capture).status() == 409
+    expect page_at("{replay_of("K2", capture)}/capture") == capture
+    expect listed_count() == 2
+    expect upload("K", capture).status() == 409
   })
 }
 

@@ -2,9 +2,10 @@
 import tasks
 import server/scenarios { anonymous, power_loss, start }
 import ../main { with_server }
-import ./captures { missed_line, sample }
+import ./captures { link_a, missed_line, sample }
 import ./console {
-  Sheet, link_of, listed_count, page_at, post_form, replay_of, sheet_rows, spreadsheet, upload,
+  Sheet, frame_rows, link_of, listed_count, messages, page_at, post_form, replay_of, sheet_rows,
+  spreadsheet, upload,
 }
 
 with scenarios
@@ -123,5 +124,21 @@ test "a CR at either end of a line changes no spreadsheet" {
     for sheet in Sheet.all {
       expect spreadsheet(with_crs, sheet) == spreadsheet(plain, sheet)
     }
+  })
+}
+
+test "a form feed at either end of a line is ignored" {
+  with_server(() => {
+    link = link_of("a", "{link_a}\u{c}0 a send p\u{c}")
+    expect frame_rows(link) == ["0|0|p|0|0|||||0|unanswered"]
+  })
+}
+
+test "a line that isn't UTF-8 is told that, even if it has a CR in it too" {
+  capture = concat([link_a, "# 1000 ", [0xb0], "C\r0 a send p"])
+  with_server(() => {
+    refused = upload("K1", capture)
+    expect refused.status() == 400
+    expect messages(refused.body) == ["Line 2: it isn&#39;t UTF-8 text."]
   })
 }
