@@ -1,7 +1,7 @@
 # Notes
 
 ## Open questions about the spec
-1. **May the console go on using `server/blobs`?** The kit leaves that module out, and says to do without such modules. Rule 12 and the 409 for a damaged copy need a stored capture to be read during an upload, and nothing that the kit documents can do that: `server/attachments` can only send a file to a caller, and for reading one it points to `server/blobs`. So `damaged_replay` still calls `blobs.read`. Without that call, an upload could be led to a replay whose capture can't be downloaded.
+1. **May the console go on using `server/blobs`?** The kit leaves that module out, and says to do without such modules. Rule 12 and the 409 for a damaged copy need a stored capture to be read during an upload, and nothing that the kit documents can do that: `server/attachments` can only send a file to a caller, and for reading one it points to `server/blobs`. So `damaged_replay` in src/uploads.stet still calls `blobs.read`. Without that call, an upload could be led to a replay whose capture can't be downloaded.
 
 ## What must always hold
 1. Two sequence numbers less than 128 apart are ordered correctly, even across the wrap from 255 to 0.

@@ -14,9 +14,14 @@ import ./layout
 import ./links
 import ./replays
 import ./state { database }
+import ./uploads
+
+// This is for every route but the upload's, which sets its own.
+const max_body_bytes = 64 << 10
 
 fn add_routes(edit router: http.Router<()>) {
   replays.add_routes(edit router)
+  uploads.add_routes(edit router)
   links.add_routes(edit router)
   router.health("/healthz", () => true)
 }
@@ -30,7 +35,7 @@ fn serve(quota: attachments.Options) {
   system.private_file_modes()  // so that this machine's other users can't read what it saves
   host = settings.host("HOST") else "127.0.0.1"
   port = settings.port("PORT") else 8080
-  http_config = http.Config { max_body: 65_536 }
+  http_config = http.Config { max_body: max_body_bytes }
 
   // Check the settings first, since opening the data may upgrade it, and that can't be undone.
   http_config.validate(host)
@@ -44,7 +49,7 @@ fn serve(quota: attachments.Options) {
         port,
         http_config,
         auth.no_sign_in,
-        (request, failure) => layout.error_page(replays.reworded(request, failure)),
+        (request, failure) => layout.error_page(uploads.explain_library_refusal(request, failure)),
         add_routes,
         store: database.upkeep(),
       )
