@@ -6,39 +6,41 @@ import ./listing { Listing, Page, Setting }
 import ./narrowing { GapSettings }
 import ./report { LinkSummary }
 
+pub data GapPage {
+  replay_id: Text,
+  link: LinkSummary,
+  notice: Html,
+  given: GapSettings,
+  page: Page<Gap>,
+}
+
 const headings: List<Text> = [
   "Kind", "First frame", "Last frame", "Frames", "From (ms)", "To (ms)", "Worst delay (ms)",
   "Cause",
 ]
 
-pub fn html(
-  replay_id: Str,
-  link: LinkSummary,
-  warning: Html,
-  given: GapSettings,
-  page: Page<Gap>,
-) -> Html {
+pub fn GapPage.html(self) -> Html {
   var causes = List<Cause>()
-  for gap in page.rows { causes.push_unique(gap.cause) }
+  for gap in @page.rows { causes.push_unique(gap.cause) }
   explained: List<Html> = causes.map(cause => "<p><b>{cause.label()}</b>: {explanation(cause)}</p>")
 
   summary: Html = """
-    {warning}<p>A frame is missing if it wasn't passed on, and late if that took over {given.late_on(link.config)} ms from its offer.</p>
+    {@notice}<p>A frame is missing if it wasn't passed on, and late if that took over {@given.late_on(@link.config)} ms from its offer.</p>
     {explained}
     """
 
   late = Setting {
     name: "late",
     label: "Late after",
-    value: given.late,
-    fallback: "{link.config.timeout}",
+    value: @given.late,
+    fallback: "{@link.config.timeout}",
   }
 
-  settings = listing.span_settings(given.span) + [late]
-  Listing { replay_id, link_name: link.name, view: "gaps", settings }.html(
+  settings = listing.span_settings(@given.span) + [late]
+  Listing { replay_id: @replay_id, link_name: @link.name, view: "gaps", settings }.html(
     summary,
     headings,
-    page,
+    @page,
     gap => cells.of_gap(gap),
   )
 }

@@ -1,4 +1,5 @@
-// The routes for one link of a replay.
+// The routes for one link of a replay. It has three views, of its steps, its frames and its gaps,
+// and each is a page and a spreadsheet.
 import csv
 import error
 import server/http { Anyone, Request, Response }
@@ -6,22 +7,20 @@ import server/sheets
 import server/verbs { Verbs }
 import ./cells
 import ./event_sheet
-import ./frame_page
-import ./frames
-import ./gap_page
+import ./frame_page { FramePage }
+import ./frames { Frame }
+import ./gap_page { GapPage }
 import ./gaps { Gap }
 import ./layout
-import ./link_page
 import ./listing
-import ./narrowing { GapQuery, GapSettings, SpanQuery }
+import ./narrowing { GapQuery, SpanQuery }
 import ./notice
-import ./report { LinkSummary }
-import ./state { database, State }
-import ./steps { Step }
+import ./step_page { StepPage }
+import ./stored_link
 
 pub fn add_routes(edit router: http.Router<()>) {
-  router.read("GET /replays/:id/links/:name", show)
-  router.stream("GET /replays/:id/links/:name/events.csv", download)
+  router.read("GET /replays/:id/links/:name", show_steps)
+  router.stream("GET /replays/:id/links/:name/events.csv", download_steps)
 
   // These go through all of a link's steps, and may find nothing to send for a long stretch.
   router.with(http.Options { cpu: 20s }, group => {
@@ -32,28 +31,13 @@ pub fn add_routes(edit router: http.Router<()>) {
   })
 }
 
-// Returns the kiln's name and the link's summary, or fails with 404.
-fn find_link(state: State, id: Str, name: Str) -> (Text, LinkSummary) {
-  replay = error.found(state.replays.get(id))
-  (replay.kiln, error.found(replay.links.first_where(link => link.name == name)))
-}
+data PageQuery is http.Query { page: Int = 1 }
 
-data Wanted is http.Query { page: Int = 1 }
-
-fn show(_: Anyone, request: Request, id: Str, name: Str, wanted: Wanted) -> Response {
-  view = database.read(request, state => {
-    (kiln, link) = find_link(state, id, name)
-    steps = error.found(state.pages.get((id, name, wanted.page)))
-    link_page.View { replay_id: id, kiln, link, page: wanted.page, steps }
-  })
-
-  layout.respond("{view.kiln}: {name}", view.html())
-}
-
-// A replay never changes, so pages that are read one at a time fit together. If it's deleted
-// meanwhile, this fails.
-fn read_page(request: Request, id: Str, name: Str, page: Int) -> List<Step> {
-  error.found(database.read(request, state => state.pages.get((id, name, page))))
+fn show_steps(_: Anyone, request: Request, id: Str, name: Str, wanted: PageQuery) -> Response {
+  link = stored_link.find(request, id, name)
+  steps = link.read_page(wanted.page)
+  shown = StepPage { replay_id: link.replay_id, link: link.summary, page: wanted.page, steps }
+  layout.respond("{link.kiln}: {name}", shown.html())
 }
 
 // A sheet can have millions of rows, so `fill` sends it a part at a time.
@@ -68,12 +52,12 @@ fn send_sheet(
   })
 }
 
-fn download(_: Anyone, edit out: http.Stream, request: Request, id: Str, name: Str) {
-  (_, link) = database.read(request, state => find_link(state, id, name))
+fn download_steps(_: Anyone, edit out: http.Stream, request: Request, id: Str, name: Str) {
+  link = stored_link.find(request, id, name)
   send_sheet(edit out, "{name}-events.csv", body => {
     var sheet = event_sheet.with_header()
-    for page in 1..=link.page_count() {
-      event_sheet.add_page(edit sheet, page, read_page(request, id, name, page), link.config)
+    for page in 1..=link.summary.page_count() {
+      event_sheet.add_page(edit sheet, page, link.read_page(page), link.summary.config)
       body.add(sheet.take_text())
     }
   })
@@ -93,18 +77,23 @@ fn show_frames(
   id: Str,
   name: Str,
   query: SpanQuery,
-  wanted: Wanted,
+  wanted: PageQuery,
 ) -> Response {
-  (kiln, link) = database.read(request, state => find_link(state, id, name))
-  var view = frame_page.View(query.read(), wanted.page)
-  frames.for_each(
-    link.page_count(),
-    page => read_page(request, id, name, page),
-    frame => view.add(frame),
-  )
-  if not view.page.exists() { fail error.not_found() }
-  warning = notice.html(link, page => read_page(request, id, name, page))
-  layout.respond("{kiln}: {name}'s frames", view.html(id, link, warning))
+  link = stored_link.find(request, id, name)
+  span = query.read()
+  var page = listing.page<Frame>(wanted.page)
+  fates = link.for_each_frame(span, frame => page.add(frame))
+  if not page.exists() { fail error.not_found() }
+  shown = FramePage {
+    replay_id: link.replay_id,
+    link: link.summary,
+    notice: notice.html(link),
+    span,
+    fates,
+    page,
+  }
+
+  layout.respond("{link.kiln}: {name}'s frames", shown.html())
 }
 
 fn download_frames(
@@ -115,39 +104,14 @@ fn download_frames(
   name: Str,
   query: SpanQuery,
 ) {
-  (_, link) = database.read(request, state => find_link(state, id, name))
+  link = stored_link.find(request, id, name)
   span = query.read()
   send_sheet(edit out, "{name}-frames.csv", body => {
     send_row(edit body, cells.frame_columns)
-    frames.for_each(
-      link.page_count(),
-      page => read_page(request, id, name, page),
-      frame => {
-        if span.has(frame.offered.at) {
-          send_row(edit body, cells.of_frame(frame, link.config).map(cell => cell.text()))
-        }
-      },
-    )
+    _ = link.for_each_frame(span, frame => {
+      send_row(edit body, cells.of_frame(frame, link.summary.config).map(cell => cell.text()))
+    })
   })
-}
-
-// Gaps are found among all of the frames and then narrowed, so each is whole.
-fn for_each_gap(
-  request: Request,
-  id: Str,
-  link: LinkSummary,
-  given: GapSettings,
-  visit: fn(Gap) fails error.Error,
-) {
-  late = given.late_on(link.config)
-  gaps.for_each(
-    late,
-    link.page_count(),
-    page => read_page(request, id, link.name, page),
-    gap => {
-      if given.span.overlaps(gap) { visit(gap) }
-    },
-  )
 }
 
 fn show_gaps(
@@ -156,15 +120,22 @@ fn show_gaps(
   id: Str,
   name: Str,
   query: GapQuery,
-  wanted: Wanted,
+  wanted: PageQuery,
 ) -> Response {
-  (kiln, link) = database.read(request, state => find_link(state, id, name))
+  link = stored_link.find(request, id, name)
   given = query.read()
   var page = listing.page<Gap>(wanted.page)
-  for_each_gap(request, id, link, given, gap => page.add(gap))
+  link.for_each_gap(given, gap => page.add(gap))
   if not page.exists() { fail error.not_found() }
-  warning = notice.html(link, number => read_page(request, id, name, number))
-  layout.respond("{kiln}: {name}'s gaps", gap_page.html(id, link, warning, given, page))
+  shown = GapPage {
+    replay_id: link.replay_id,
+    link: link.summary,
+    notice: notice.html(link),
+    given,
+    page,
+  }
+
+  layout.respond("{link.kiln}: {name}'s gaps", shown.html())
 }
 
 fn download_gaps(
@@ -175,11 +146,11 @@ fn download_gaps(
   name: Str,
   query: GapQuery,
 ) {
-  (_, link) = database.read(request, state => find_link(state, id, name))
+  link = stored_link.find(request, id, name)
   given = query.read()
   send_sheet(edit out, "{name}-gaps.csv", body => {
     send_row(edit body, cells.gap_columns)
-    for_each_gap(request, id, link, given, gap => {
+    link.for_each_gap(given, gap => {
       send_row(edit body, cells.of_gap(gap).map(cell => cell.text()))
     })
   })

@@ -2,13 +2,13 @@ import csv
 import ./event_sheet
 import ./report
 
-fn view_of(capture: Str) -> View {
+fn first_page(capture: Str) -> StepPage {
   link = report.of_capture(capture)[0]
-  View { replay_id: "r", kiln: "K1", link: link.summary, page: 1, steps: link.pages[0] }
+  StepPage { replay_id: "r", link: link.summary, page: 1, steps: link.pages[0] }
 }
 
 test "each kind of anomaly is marked and explained, and ordinary noise isn't marked" {
-  view = view_of("""
+  page = first_page("""
     link a window=1 timeout=100 first=255
     0 a send
     0 a recv 255
@@ -24,9 +24,9 @@ test "each kind of anomaly is marked and explained, and ordinary noise isn't mar
     350 a recv 1
     """)
 
-  shown = view.steps.map(step => {
+  shown = page.steps.map(step => {
     mark = if step.event.is_anomaly() { "!" } else { "" }
-    "{mark}{wording.name(step.event)}: {wording.detail(step, view.link.config)}"
+    "{mark}{wording.name(step.event)}: {wording.detail(step, page.link.config)}"
   })
 
   expect shown == [
@@ -44,11 +44,11 @@ test "each kind of anomaly is marked and explained, and ordinary noise isn't mar
     "timeout: Retransmitted seq 1, 3 times, every 100 ms until 300 ms.",
     "!arrival beyond window: The receiver is still waiting for frame 1 (seq 0). It was dropped.",
   ]
-  expect view.html().text().count(`class="anomaly"`) == 5
+  expect page.html().text().count(`class="anomaly"`) == 5
 }
 
 test "a timeout's row is marked, and each row's meter shows how full the window is" {
-  html = view_of("link a window=3 timeout=10\n0 a send\n0 a send\n15 a ack 9").html().into_text()
+  html = first_page("link a window=3 timeout=10\n0 a send\n0 a send\n15 a ack 9").html().into_text()
   rows = html.split_text(`<tr id="step-`).list()[1..]
   expected = [("usual", 1), ("usual", 2), ("timeout", 2), ("anomaly", 2)]
   expect rows.size == expected.size
@@ -76,10 +76,10 @@ test "any traffic can be shown, with a row and a column for each step" (
     }
   }
 
-  view = view_of(capture)
-  html = view.html().into_text()
-  expect html.count(`<tr id="step-`) == view.steps.size
-  expect html.count(`<a href="#step-`) == view.steps.size
+  page = first_page(capture)
+  html = page.html().into_text()
+  expect html.count(`<tr id="step-`) == page.steps.size
+  expect html.count(`<a href="#step-`) == page.steps.size
   expect not html.contains("<y>") and not html.contains("='-")
   for meter in html.split_text(`<meter max="`).list()[1..] {
     [size, _, used, ..] = meter.split('"').list() else panic("it has a value")
@@ -87,7 +87,7 @@ test "any traffic can be shown, with a row and a column for each step" (
   }
 
   var sheet = event_sheet.with_header()
-  event_sheet.add_page(edit sheet, 1, view.steps, view.link.config)
+  event_sheet.add_page(edit sheet, 1, page.steps, page.link.config)
   rows = csv.rows(sheet.take_text(), ',')
-  expect rows.size == view.steps.size + 1 and rows.all(row => row.size == rows[0].size)
+  expect rows.size == page.steps.size + 1 and rows.all(row => row.size == rows[0].size)
 }

@@ -1,13 +1,13 @@
-// The page for one link, which shows a stretch of its steps.
+// The page that shows a stretch of a link's steps.
 import markup
 import ./report { LinkSummary, step_number }
 import ./steps { Step }
 import ./timeline
 import ./wording
 
-pub data View { replay_id: Text, kiln: Text, link: LinkSummary, page: Int, steps: List<Step> }
+pub data StepPage { replay_id: Text, link: LinkSummary, page: Int, steps: List<Step> }
 
-pub fn View.html(self) -> Html {
+pub fn StepPage.html(self) -> Html {
   config = @link.config
   overview: Html = """
     <nav><a href="/replays/{@replay_id}">All links of this capture</a>
@@ -39,7 +39,7 @@ pub fn View.html(self) -> Html {
     """
 }
 
-fn View.navigation(self) -> Html {
+fn StepPage.navigation(self) -> Html {
   last = @link.page_count()
   anomalies = @link.pages_with_anomalies
   timeouts = @link.pages_with_timeouts
@@ -61,7 +61,7 @@ fn page_link(label: Str, page: Int?) -> Html {
   if page is some(number) { "<a href='?page={number}'>{label}</a>" } else { "" }
 }
 
-fn View.row(self, index: Int) -> Html {
+fn StepPage.row(self, index: Int) -> Html {
   step = @steps[index]
   config = @link.config
   number = step_number(@page, index)
