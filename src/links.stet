@@ -1,9 +1,7 @@
 // The routes for one link of a replay. It has three views, of its steps, its frames and its gaps,
 // and each is a page and a spreadsheet.
-import csv
 import error
 import server/http { Anyone, Request, Response }
-import server/sheets
 import server/verbs { Verbs }
 import ./cells
 import ./event_sheet
@@ -15,6 +13,7 @@ import ./layout
 import ./listing
 import ./narrowing { GapQuery, SpanQuery }
 import ./notice
+import ./spreadsheet
 import ./step_page { StepPage }
 import ./stored_link
 
@@ -40,35 +39,13 @@ fn show_steps(_: Anyone, request: Request, id: Str, name: Str, wanted: PageQuery
   layout.respond("{link.kiln}: {name}", shown.html())
 }
 
-// A sheet can have millions of rows, so `fill` sends it a part at a time.
-fn send_sheet(
-  edit out: http.Stream,
-  file_name: Str,
-  fill: fn(edit http.BodyWriter) fails error.Error,
-) {
-  out.send_with(http.bytes(200, sheets.content_type, []).as_attachment(file_name), body => {
-    body.add("\u{feff}")  // Without this mark, Excel doesn't read the file as UTF-8.
-    fill(edit body)
-  })
-}
-
 fn download_steps(_: Anyone, edit out: http.Stream, request: Request, id: Str, name: Str) {
   link = stored_link.find(request, id, name)
-  send_sheet(edit out, "{name}-events.csv", body => {
-    var sheet = event_sheet.with_header()
-    for page in 1..=link.summary.page_count() {
-      event_sheet.add_page(edit sheet, page, link.read_page(page), link.summary.config)
-      body.add(sheet.take_text())
-    }
+  spreadsheet.send(edit out, "{name}-events.csv", event_sheet.header, add_row => {
+    link.for_each_step(
+      (number, step) => add_row(event_sheet.row(number, step, link.summary.config))
+    )
   })
-}
-
-// A payload comes from outside, so the row is written for people, which keeps a spreadsheet from
-// running one as a formula.
-fn send_row(edit body: http.BodyWriter, row: [Text]) {
-  var sheet = csv.Writer.for_people(',')
-  sheet.write_row(row)
-  body.add(sheet.take_text())
 }
 
 fn show_frames(
@@ -106,10 +83,9 @@ fn download_frames(
 ) {
   link = stored_link.find(request, id, name)
   span = query.read()
-  send_sheet(edit out, "{name}-frames.csv", body => {
-    send_row(edit body, cells.frame_columns)
+  spreadsheet.send(edit out, "{name}-frames.csv", cells.frame_columns, add_row => {
     _ = link.for_each_frame(span, frame => {
-      send_row(edit body, cells.of_frame(frame, link.summary.config).map(cell => cell.text()))
+      add_row(cells.of_frame(frame, link.summary.config).map(cell => cell.text()))
     })
   })
 }
@@ -148,10 +124,7 @@ fn download_gaps(
 ) {
   link = stored_link.find(request, id, name)
   given = query.read()
-  send_sheet(edit out, "{name}-gaps.csv", body => {
-    send_row(edit body, cells.gap_columns)
-    link.for_each_gap(given, gap => {
-      send_row(edit body, cells.of_gap(gap).map(cell => cell.text()))
-    })
+  spreadsheet.send(edit out, "{name}-gaps.csv", cells.gap_columns, add_row => {
+    link.for_each_gap(given, gap => add_row(cells.of_gap(gap).map(cell => cell.text())))
   })
 }

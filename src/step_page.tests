@@ -86,8 +86,12 @@ test "any traffic can be shown, with a row and a column for each step" (
     expect (used.to_int() else panic("it's a number")) <= (size.to_int() else panic("so is this"))
   }
 
-  var sheet = event_sheet.with_header()
-  event_sheet.add_page(edit sheet, 1, page.steps, page.link.config)
+  var sheet = csv.Writer.for_people(',')
+  sheet.write_row(event_sheet.header)
+  for index, step in page.steps {
+    sheet.write_row(event_sheet.row(index + 1, step, page.link.config))
+  }
+
   rows = csv.rows(sheet.take_text(), ',')
   expect rows.size == page.steps.size + 1 and rows.all(row => row.size == rows[0].size)
 }

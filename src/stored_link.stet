@@ -4,7 +4,7 @@ import server/http { Request }
 import ./frames { Fate, Frame }
 import ./gaps { Gap }
 import ./narrowing { GapSettings, Span }
-import ./report { LinkSummary }
+import ./report { LinkSummary, step_number }
 import ./state { database }
 import ./steps { Step }
 
@@ -29,6 +29,13 @@ pub fn find(request: Request, replay_id: Str, name: Str) -> StoredLink {
 // there's no such page, or the replay has been deleted meanwhile.
 pub fn StoredLink.read_page(self, page: Int) -> List<Step> {
   error.found(database.read(@request, state => state.pages.get((@replay_id, @summary.name, page))))
+}
+
+// Visits each step, with its number.
+pub fn StoredLink.for_each_step(self, visit: fn(Int, Step) fails error.Error) {
+  for page in 1..=@summary.page_count() {
+    for index, step in @read_page(page) { visit(step_number(page, index), step) }
+  }
 }
 
 // Visits the frames that were offered in the span, and returns how many frames of the whole link
