@@ -1,6 +1,6 @@
 // The page that shows what became of a link's frames.
 import markup
-import ./cells
+import ./cells { FrameColumn }
 import ./frames { Fate, Frame }
 import ./listing { Listing, Page }
 import ./narrowing { Span }
@@ -16,19 +16,14 @@ pub data FramePage {
   page: Page<Frame>,
 }
 
-const headings: List<Text> = [
-  "Frame", "Seq", "Payload", "Offered (ms)", "Sent (ms)", "Arrived (ms)", "Passed on (ms)",
-  "Released (ms)", "Delay (ms)", "Retransmissions", "Fate",
-]
-
 pub fn FramePage.html(self) -> Html {
   counts = Fate.all.map(fate => "{@fates.of(fate).with_commas()} {fate.label}")
   summary: Html = "{@notice}<p>Over the whole link: {counts.join(", ")}.</p>"
   settings = listing.span_settings(@span)
   Listing { replay_id: @replay_id, link_name: @link.name, view: "frames", settings }.html(
     summary,
-    headings,
+    FrameColumn.all.map(column => copy column.heading),
     @page,
-    frame => cells.of_frame(frame, @link.config),
+    frame => FrameColumn.all.map(column => column.cell(frame, @link.config)),
   )
 }

@@ -1,6 +1,6 @@
 // The page that lists a link's gaps.
 import markup
-import ./cells
+import ./cells { GapColumn }
 import ./gaps { Cause, Gap }
 import ./listing { Listing, Page, Setting }
 import ./narrowing { GapSettings }
@@ -13,11 +13,6 @@ pub data GapPage {
   given: GapSettings,
   page: Page<Gap>,
 }
-
-const headings: List<Text> = [
-  "Kind", "First frame", "Last frame", "Frames", "From (ms)", "To (ms)", "Worst delay (ms)",
-  "Cause",
-]
 
 pub fn GapPage.html(self) -> Html {
   var causes = List<Cause>()
@@ -39,9 +34,9 @@ pub fn GapPage.html(self) -> Html {
   settings = listing.span_settings(@given.span) + [late]
   Listing { replay_id: @replay_id, link_name: @link.name, view: "gaps", settings }.html(
     summary,
-    headings,
+    GapColumn.all.map(column => copy column.heading),
     @page,
-    gap => cells.of_gap(gap),
+    gap => GapColumn.all.map(column => column.cell(gap)),
   )
 }
 

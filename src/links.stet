@@ -3,7 +3,7 @@
 import error
 import server/http { Anyone, Request, Response }
 import server/verbs { Verbs }
-import ./cells
+import ./cells { FrameColumn, GapColumn }
 import ./event_sheet
 import ./frame_page { FramePage }
 import ./frames { Frame }
@@ -83,9 +83,10 @@ fn download_frames(
 ) {
   link = stored_link.find(request, id, name)
   span = query.read()
-  spreadsheet.send(edit out, "{name}-frames.csv", cells.frame_columns, add_row => {
+  header = FrameColumn.all.map(column => copy column.name)
+  spreadsheet.send(edit out, "{name}-frames.csv", header, add_row => {
     _ = link.for_each_frame(span, frame => {
-      add_row(cells.of_frame(frame, link.summary.config).map(cell => cell.text()))
+      add_row(FrameColumn.all.map(column => column.cell(frame, link.summary.config).text()))
     })
   })
 }
@@ -124,7 +125,8 @@ fn download_gaps(
 ) {
   link = stored_link.find(request, id, name)
   given = query.read()
-  spreadsheet.send(edit out, "{name}-gaps.csv", cells.gap_columns, add_row => {
-    link.for_each_gap(given, gap => add_row(cells.of_gap(gap).map(cell => cell.text())))
+  header = GapColumn.all.map(column => copy column.name)
+  spreadsheet.send(edit out, "{name}-gaps.csv", header, add_row => {
+    link.for_each_gap(given, gap => add_row(GapColumn.all.map(column => column.cell(gap).text())))
   })
 }
