@@ -1,5 +1,6 @@
 // The page that shows what became of a link's frames.
 import markup
+import ./addresses { LinkAddress }
 import ./cells { FrameColumn }
 import ./frames { Fate, Frame }
 import ./listing { Listing, Page }
@@ -8,7 +9,7 @@ import ./report { LinkSummary }
 import ./stored_link { FateCounts }
 
 pub data FramePage {
-  replay_id: Text,
+  address: LinkAddress,
   link: LinkSummary,
   notice: Html,
   span: Span,
@@ -20,7 +21,7 @@ pub fn FramePage.html(self) -> Html {
   counts = Fate.all.map(fate => "{@fates.of(fate).with_commas()} {fate.label}")
   summary: Html = "{@notice}<p>Over the whole link: {counts.join(", ")}.</p>"
   settings = listing.span_settings(@span)
-  Listing { replay_id: @replay_id, link_name: @link.name, view: "frames", settings }.html(
+  Listing { address: @address, view: :frames, settings }.html(
     summary,
     FrameColumn.all.map(column => copy column.heading),
     @page,

@@ -1,5 +1,6 @@
 // The page that lists a link's gaps.
 import markup
+import ./addresses { LinkAddress }
 import ./cells { GapColumn }
 import ./gaps { Cause, Gap }
 import ./listing { Listing, Page, Setting }
@@ -7,7 +8,7 @@ import ./narrowing { GapSettings }
 import ./report { LinkSummary }
 
 pub data GapPage {
-  replay_id: Text,
+  address: LinkAddress,
   link: LinkSummary,
   notice: Html,
   given: GapSettings,
@@ -32,7 +33,7 @@ pub fn GapPage.html(self) -> Html {
   }
 
   settings = listing.span_settings(@given.span) + [late]
-  Listing { replay_id: @replay_id, link_name: @link.name, view: "gaps", settings }.html(
+  Listing { address: @address, view: :gaps, settings }.html(
     summary,
     GapColumn.all.map(column => copy column.heading),
     @page,

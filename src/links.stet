@@ -35,7 +35,7 @@ data PageQuery is http.Query { page: Int = 1 }
 fn show_steps(_: Anyone, request: Request, id: Str, name: Str, wanted: PageQuery) -> Response {
   link = stored_link.find(request, id, name)
   steps = link.read_page(wanted.page)
-  shown = StepPage { replay_id: link.replay_id, link: link.summary, page: wanted.page, steps }
+  shown = StepPage { address: link.address, link: link.summary, page: wanted.page, steps }
   layout.respond("{link.kiln}: {name}", shown.html())
 }
 
@@ -62,7 +62,7 @@ fn show_frames(
   fates = link.for_each_frame(span, frame => page.add(frame))
   if not page.exists() { fail error.not_found() }
   shown = FramePage {
-    replay_id: link.replay_id,
+    address: link.address,
     link: link.summary,
     notice: notice.html(link),
     span,
@@ -105,7 +105,7 @@ fn show_gaps(
   link.for_each_gap(given, gap => page.add(gap))
   if not page.exists() { fail error.not_found() }
   shown = GapPage {
-    replay_id: link.replay_id,
+    address: link.address,
     link: link.summary,
     notice: notice.html(link),
     given,

@@ -1,5 +1,6 @@
 // What the pages for a link's frames and gaps have in common: settings, a table and its paging.
 import markup
+import ./addresses { LinkAddress, View }
 import ./cells { Cell }
 import ./narrowing { Span }
 import ./report
@@ -36,16 +37,13 @@ pub fn span_settings(span: Span) -> List<Setting> {
   ]
 }
 
-// `view` is the last part of the page's address.
-pub data Listing { replay_id: Text, link_name: Text, view: Text, settings: List<Setting> }
+pub data Listing { address: LinkAddress, view: View, settings: List<Setting> }
 
-fn Listing.link_address(self) -> Href { "/replays/{@replay_id}/links/{@link_name}" }
-
-// Returns an address with the settings that were given, and any page.
-fn Listing.address(self, extension: Str, page: Int? = none) -> Text {
-  var query = @settings.filter_map(setting => setting.value.map(time => "{setting.name}={time}"))
-  if page is some(number) { query.push("page={number}") }
-  "{@link_address()}/{@view}{extension}{if query.is_empty() { "" } else { "?" }}{query.join("&")}"
+// Returns the end of an address, with the settings that were given and any page.
+fn Listing.query(self, page: Int? = none) -> Text {
+  var parts = @settings.filter_map(setting => setting.value.map(time => "{setting.name}={time}"))
+  if page is some(number) { parts.push("page={number}") }
+  if parts.is_empty() { "" } else { "?{parts.join("&")}" }
 }
 
 // The form has no page, so new settings start from the first.
@@ -61,17 +59,13 @@ pub fn Listing.html<T>(
     """)
 
   top: Html = """
-    <nav><a href="/replays/{@replay_id}">All links of this capture</a>
-    <a href="{@link_address()}">Steps</a>
-    <a href="{@link_address()}/frames">Frames</a>
-    <a href="{@link_address()}/gaps">Gaps</a>
-    <a href="{@address(".csv")}">Download the {@view} (CSV)</a></nav>
-    <form action="{@link_address()}/{@view}">{inputs}<button>Show</button></form>
+    {@address.bar(@view, @query())}
+    <form action="{@address.page(@view)}">{inputs}<button>Show</button></form>
     {summary}
     """
 
   if page.rows.is_empty() {
-    return "{top}<p>There's nothing to show: no {@view} were found.</p>"
+    return "{top}<p>There's nothing to show: no {@view.name} were found.</p>"
   }
 
   head: List<Html> = headings.map(heading => "<th>{heading}</th>")
@@ -85,15 +79,20 @@ fn Listing.cell(self, cell: Cell) -> Html {
     :plain(_) | :time(none) => "<td>{cell.text()}</td>"
     :payload(text) => "<td><code>{text}</code></td>"
     :time(some(mark)) => """
-      <td><a href="{@link_address()}?page={report.page_of(mark.step)}#step-{mark.step}">{mark.at}</a></td>
+      <td><a href="{@address.page(:steps)}?page={report.page_of(mark.step)}#step-{mark.step}">{mark.at}</a></td>
       """
   }
+}
+
+fn Listing.page_anchor(self, label: Str, page: Int) -> Html {
+  address = "{@address.page(@view)}{@query(page)}"
+  "<a href=\"{address}\">{label}</a>"
 }
 
 fn Listing.navigation(self, page: Int, last: Int) -> Html {
   var links = List<Html>()
   for (label, to) in [("First", 1), ("Previous", page - 1), ("Next", page + 1), ("Last", last)] {
-    if to != page and 1 <= to <= last { links.push("<a href=\"{@address("", to)}\">{label}</a>") }
+    if to != page and 1 <= to <= last { links.push(@page_anchor(label, to)) }
   }
 
   if last == 1 { "" } else { "<nav><span>Page {page} of {last}</span>{links}</nav>" }

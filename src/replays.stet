@@ -5,6 +5,7 @@ import server/attachments
 import server/http { Anyone, NoLimit, Request, Response }
 import server/rules
 import server/verbs { Verbs }
+import ./addresses { LinkAddress }
 import ./layout
 import ./report { LinkSummary }
 import ./state { database, Replay }
@@ -53,7 +54,7 @@ fn show_list(_: Anyone, request: Request, query: ListQuery) -> Response {
 
 fn replay_row(id: Str, replay: Replay) -> Html {
   """
-    <tr><td><a href="/replays/{id}">{replay.kiln}</a></td><td>{layout.time(replay.uploaded_at)}</td>
+    <tr><td><a href="{addresses.of_replay(id)}">{replay.kiln}</a></td><td>{layout.time(replay.uploaded_at)}</td>
     <td>{replay.links.size}</td>{anomaly_cell(replay.links.sum(link => link.anomalies))}</tr>
     """
 }
@@ -66,13 +67,13 @@ fn show_replay(_: Anyone, request: Request, id: Str) -> Response {
   replay = error.found(database.read(request, state => state.replays.get(id)))
   layout.respond(replay.kiln, """
     <p>Uploaded {layout.time(replay.uploaded_at)}.
-    <a href="/replays/{id}/capture">Download the capture</a></p>
+    <a href="{addresses.of_replay(id)}/capture">Download the capture</a></p>
     <table>
     <tr><th>Link</th><th>Window size</th><th>Frames</th><th>Sent</th><th>Passed on</th>
     <th>Timeouts</th><th>Retransmissions</th><th>Anomalies</th><th>Views</th></tr>
     {replay.links.map(link => link_row(id, link))}
     </table>
-    <form method="post" action="/replays/{id}/delete">
+    <form method="post" action="{addresses.of_replay(id)}/delete">
     <label><input type="checkbox" required> I no longer need this capture or its replay</label>
     <button>Delete</button>
     </form>
@@ -88,10 +89,11 @@ fn link_row(id: Str, link: LinkSummary) -> Html {
     link.retransmissions,
   ]
   cells: List<Html> = counts.map(count => "<td>{count.with_commas()}</td>")
+  address = LinkAddress { replay_id: id, name: link.name }
   """
-    <tr><td><a href="/replays/{id}/links/{link.name}">{link.name}</a></td>
+    <tr><td><a href="{address.page(:steps)}">{link.name}</a></td>
     <td>{link.config.window}</td>{cells}{anomaly_cell(link.anomalies)}
-    <td><a href="/replays/{id}/links/{link.name}/frames">Frames</a> <a href="/replays/{id}/links/{link.name}/gaps">Gaps</a></td></tr>
+    <td>{address.anchor(:frames)} {address.anchor(:gaps)}</td></tr>
     """
 }
 

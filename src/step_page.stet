@@ -1,19 +1,17 @@
 // The page that shows a stretch of a link's steps.
 import markup
+import ./addresses { LinkAddress }
 import ./report { LinkSummary, step_number }
 import ./steps { Step }
 import ./timeline
 import ./wording
 
-pub data StepPage { replay_id: Text, link: LinkSummary, page: Int, steps: List<Step> }
+pub data StepPage { address: LinkAddress, link: LinkSummary, page: Int, steps: List<Step> }
 
 pub fn StepPage.html(self) -> Html {
   config = @link.config
   overview: Html = """
-    <nav><a href="/replays/{@replay_id}">All links of this capture</a>
-    <a href="/replays/{@replay_id}/links/{@link.name}/frames">Frames</a>
-    <a href="/replays/{@replay_id}/links/{@link.name}/gaps">Gaps</a>
-    <a href="/replays/{@replay_id}/links/{@link.name}/events.csv">Download the events (CSV)</a></nav>
+    {@address.bar(:steps)}
     <p>Window size {config.window}, timeout {config.timeout} ms.
     The receiver passed on {@link.final.passed.with_commas()} of {@link.final.offered.with_noun("frame", "frames")},
     with {@link.timeouts.with_noun("timeout", "timeouts")},

@@ -4,7 +4,12 @@ import ./report
 
 fn first_page(capture: Str) -> StepPage {
   link = report.of_capture(capture)[0]
-  StepPage { replay_id: "r", link: link.summary, page: 1, steps: link.pages[0] }
+  StepPage {
+    address: LinkAddress { replay_id: "r", name: "a" },
+    link: link.summary,
+    page: 1,
+    steps: link.pages[0],
+  }
 }
 
 test "each kind of anomaly is marked and explained, and ordinary noise isn't marked" {

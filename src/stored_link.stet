@@ -1,6 +1,7 @@
 // One link of a stored replay, and the steps, frames and gaps that a request reads from it.
 import error
 import server/http { Request }
+import ./addresses { LinkAddress }
 import ./frames { Fate, Frame }
 import ./gaps { Gap }
 import ./narrowing { GapSettings, Span }
@@ -10,7 +11,7 @@ import ./steps { Step }
 
 pub type StoredLink {
   request: read Request,
-  pub readonly replay_id: Str,
+  pub readonly address: LinkAddress,
   pub readonly kiln: Text,
   pub readonly summary: LinkSummary,
 }
@@ -22,13 +23,14 @@ pub fn find(request: Request, replay_id: Str, name: Str) -> StoredLink {
     (replay.kiln, error.found(replay.links.first_where(link => link.name == name)))
   })
 
-  StoredLink { request, replay_id, kiln, summary }
+  StoredLink { request, address: LinkAddress { replay_id, name }, kiln, summary }
 }
 
 // A replay never changes, so pages that are read one at a time fit together. This fails with 404 if
 // there's no such page, or the replay has been deleted meanwhile.
 pub fn StoredLink.read_page(self, page: Int) -> List<Step> {
-  error.found(database.read(@request, state => state.pages.get((@replay_id, @summary.name, page))))
+  key = (@address.replay_id[..], @address.name[..], page)
+  error.found(database.read(@request, state => state.pages.get(key)))
 }
 
 // Visits each step, with its number.

@@ -12,6 +12,7 @@ import server/http { Anyone, NoLimit, Request, Response }
 import server/rules
 import server/slots
 import server/verbs { Verbs }
+import ./addresses
 import ./layout
 import ./report { LinkReport }
 import ./state { database, KilnName, max_kiln_name_size }
@@ -47,7 +48,7 @@ fn upload(_: Anyone<NoLimit>, request: Request, unread: http.Later<multipart.For
     in_turn(capture.size, () => {
       reports = request.compute(() => Frozen.of(report.of_capture(capture)))
       if damaged_replay(request, kiln, capture) is some(id) { return refuse_damaged(id) }
-      http.redirect("/replays/{save(kiln, capture, reports.value)}")
+      http.redirect(addresses.of_replay(save(kiln, capture, reports.value)))
     })
   })
 }
@@ -106,9 +107,10 @@ fn damaged_replay(request: Request, kiln: KilnName, capture: [u8]) -> Text? {
 }
 
 fn refuse_damaged(id: Str) -> Response {
+  address = addresses.of_replay(id)
   layout.refusal(409, """
     <p class='anomaly'>This capture is already here, but its stored copy can't be read. Delete its replay, and upload it again.</p>
-    <p>Its replay is at <a href="/replays/{id}">/replays/{id}</a></p>
+    <p>Its replay is at <a href="{address}">{address}</a></p>
     """)
 }
 
