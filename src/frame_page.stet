@@ -3,8 +3,9 @@ import markup
 import ./addresses { LinkAddress }
 import ./cells { FrameColumn }
 import ./frames { Fate, Frame }
-import ./listing { Listing, Page }
+import ./listing { Listing }
 import ./narrowing { Span }
+import ./paging { Page }
 import ./report { LinkSummary }
 import ./stored_link { FateCounts }
 

@@ -3,8 +3,9 @@ import markup
 import ./addresses { LinkAddress }
 import ./cells { GapColumn }
 import ./gaps { Cause, Gap }
-import ./listing { Listing, Page, Setting }
+import ./listing { Listing, Setting }
 import ./narrowing { GapSettings }
+import ./paging { Page }
 import ./report { LinkSummary }
 
 pub data GapPage {

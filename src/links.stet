@@ -10,9 +10,9 @@ import ./frames { Frame }
 import ./gap_page { GapPage }
 import ./gaps { Gap }
 import ./layout
-import ./listing
 import ./narrowing { GapQuery, SpanQuery }
 import ./notice
+import ./paging
 import ./spreadsheet
 import ./step_page { StepPage }
 import ./stored_link
@@ -58,7 +58,7 @@ fn show_frames(
 ) -> Response {
   link = stored_link.find(request, id, name)
   span = query.read()
-  var page = listing.page<Frame>(wanted.page)
+  var page = paging.page<Frame>(wanted.page)
   fates = link.for_each_frame(span, frame => page.add(frame))
   if not page.exists() { fail error.not_found() }
   shown = FramePage {
@@ -101,7 +101,7 @@ fn show_gaps(
 ) -> Response {
   link = stored_link.find(request, id, name)
   given = query.read()
-  var page = listing.page<Gap>(wanted.page)
+  var page = paging.page<Gap>(wanted.page)
   link.for_each_gap(given, gap => page.add(gap))
   if not page.exists() { fail error.not_found() }
   shown = GapPage {

@@ -3,29 +3,10 @@ import markup
 import ./addresses { LinkAddress, View }
 import ./cells { Cell }
 import ./narrowing { Span }
+import ./paging { Page }
 import ./report
 import ./retransmitter { Millis }
 import ./wording { or_blank }
-
-const rows_per_page = 200
-
-// Counts all of a view's rows, and keeps those of one page. Pages are numbered from 1.
-pub type Page<T> {
-  pub readonly number: Int,
-  pub readonly rows: List<T> = [],
-  pub readonly total: Size = 0,
-}
-
-pub fn page<T>(number: Int) -> Page<T> { Page { number } }
-
-pub fn Page.add(edit self, take row: T) {
-  if @total / rows_per_page + 1 == @number { @rows.push(row) }
-  @total += 1
-}
-
-// A view with no rows has one page, which says so.
-pub fn Page.last(self) -> Int { max(@total.ceil_div(rows_per_page), 1) }
-pub fn Page.exists(self) -> Bool { 1 <= @number <= @last() }
 
 // `name` is the setting's in the query, and `fallback` says what's used if it's left out.
 pub data Setting { name: Text, label: Text, value: Millis?, fallback: Text }
@@ -70,7 +51,8 @@ pub fn Listing.html<T>(
 
   head: List<Html> = headings.map(heading => "<th>{heading}</th>")
   rows: List<Html> = page.rows.map(row => "<tr>{cells_of(row).map(cell => @cell(cell))}</tr>\n")
-  navigation = @navigation(page.number, page.last())
+  navigation =
+    paging.navigation(page.number, page.last(), [], (label, to) => @page_anchor(label, to))
   "{top}{navigation}<table><tr>{head}</tr>\n{rows}</table>{navigation}"
 }
 
@@ -87,13 +69,4 @@ fn Listing.cell(self, cell: Cell) -> Html {
 fn Listing.page_anchor(self, label: Str, page: Int) -> Html {
   address = "{@address.page(@view)}{@query(page)}"
   "<a href=\"{address}\">{label}</a>"
-}
-
-fn Listing.navigation(self, page: Int, last: Int) -> Html {
-  var links = List<Html>()
-  for (label, to) in [("First", 1), ("Previous", page - 1), ("Next", page + 1), ("Last", last)] {
-    if to != page and 1 <= to <= last { links.push(@page_anchor(label, to)) }
-  }
-
-  if last == 1 { "" } else { "<nav><span>Page {page} of {last}</span>{links}</nav>" }
 }

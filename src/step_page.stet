@@ -1,6 +1,7 @@
 // The page that shows a stretch of a link's steps.
 import markup
 import ./addresses { LinkAddress }
+import ./paging { Jump }
 import ./report { LinkSummary, step_number }
 import ./steps { Step }
 import ./timeline
@@ -38,25 +39,21 @@ pub fn StepPage.html(self) -> Html {
 }
 
 fn StepPage.navigation(self) -> Html {
-  last = @link.page_count()
   anomalies = @link.pages_with_anomalies
   timeouts = @link.pages_with_timeouts
-  links = [
-    page_link("First", if @page > 1 { 1 } else { none }),
-    page_link("Previous", if @page > 1 { @page - 1 } else { none }),
-    page_link("Next", if @page < last { @page + 1 } else { none }),
-    page_link("Last", if @page < last { last } else { none }),
-    page_link("Earlier anomalies", anomalies.last_where(page => page < @page)),
-    page_link("Later anomalies", anomalies.first_where(page => page > @page)),
-    page_link("Earlier timeouts", timeouts.last_where(page => page < @page)),
-    page_link("Later timeouts", timeouts.first_where(page => page > @page)),
+  jumps = [
+    Jump { label: "Earlier anomalies", to: anomalies.last_where(page => page < @page) },
+    Jump { label: "Later anomalies", to: anomalies.first_where(page => page > @page) },
+    Jump { label: "Earlier timeouts", to: timeouts.last_where(page => page < @page) },
+    Jump { label: "Later timeouts", to: timeouts.first_where(page => page > @page) },
   ]
 
-  if last == 1 { "" } else { "<nav><span>Page {@page} of {last}</span>{links}</nav>" }
-}
-
-fn page_link(label: Str, page: Int?) -> Html {
-  if page is some(number) { "<a href='?page={number}'>{label}</a>" } else { "" }
+  paging.navigation(
+    @page,
+    @link.page_count(),
+    jumps,
+    (label, to) => "<a href='?page={to}'>{label}</a>",
+  )
 }
 
 fn StepPage.row(self, index: Int) -> Html {
