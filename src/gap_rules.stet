@@ -3,7 +3,7 @@
 import ./frames { Frame }
 import ./gaps { Cause, Gap, Kind }
 
-pub spec fn is_numbered(rows: [Frame]) -> Bool {
+pub spec fn counts_from_zero(rows: [Frame]) -> Bool {
   every frame, row in rows { row.number == frame }
 }
 

@@ -1,6 +1,6 @@
 // Finds the runs of a link's frames that are late or missing.
 import ./frames { Fate, Frame, Mark }
-import ./gap_rules { and_any, covers, gaps_with, is_gap_in, is_in_order, is_numbered, kind_of }
+import ./gap_rules { and_any, counts_from_zero, covers, gaps_with, is_gap_in, is_in_order, kind_of }
 import ./retransmitter { Millis }
 import ./steps { Step }
 
@@ -64,19 +64,19 @@ pub type Finder {
   rows: ProofOnly<List<Frame>> = proof_only([]),  // all that were added
   ended: ProofOnly<List<Gap>> = proof_only([]),   // all that were given out
 }
-  claim if is_numbered(@rows) {
+  claim if counts_from_zero(@rows) {
     every gap in @ended {
       is_gap_in(gap, @rows, @late) and gap.last < (@open?.first else @rows.size - 1)
     }
   }
-  claim if is_numbered(@rows) and @open is some(gap) {
+  claim if counts_from_zero(@rows) and @open is some(gap) {
     is_gap_in(gap, @rows, @late) and gap.last == @rows.size - 1
   }
-  claim if is_numbered(@rows) and @open is none and @rows.last() is some(row) {
+  claim if counts_from_zero(@rows) and @open is none and @rows.last() is some(row) {
     kind_of(row, @late) is none
   }
-  claim if is_numbered(@rows) { covers(and_any(@ended, @open), @rows, @late) }
-  claim if is_numbered(@rows) { is_in_order(@ended) }
+  claim if counts_from_zero(@rows) { covers(and_any(@ended, @open), @rows, @late) }
+  claim if counts_from_zero(@rows) { is_in_order(@ended) }
 
 pub fn Finder.new(late: Millis) -> Finder {
   claim result.late == late and result.rows.is_empty() and result.ended.is_empty()
@@ -103,8 +103,8 @@ pub fn Finder.add(edit self, frame: Frame) -> Gap? {
 // Returns the gap that runs to the link's last frame, if one does.
 pub fn Finder.finish(self) -> Gap? {
   spec found = and_any(@ended, result)
-  claim if is_numbered(@rows) { covers(found, @rows, @late) and is_in_order(found) }
-  claim if is_numbered(@rows) {
+  claim if counts_from_zero(@rows) { covers(found, @rows, @late) and is_in_order(found) }
+  claim if counts_from_zero(@rows) {
     every gap in found { is_gap_in(gap, @rows, @late) }
   }
 

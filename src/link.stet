@@ -80,7 +80,7 @@ type Link {
     0 <= each.after.sent - each.after.released <= each.window_size(@sender.config)
   }
   claim passed_frames(@steps) == range_list(0, @receiver.passed)
-  claim @sender.config == @traffic.config and @receiver.window == @sender.size
+  claim @sender.config == @traffic.config and @receiver.size == @sender.size
   claim is_faithful(@traffic, @ends_at, @steps)
   claim agrees(history(@traffic, @ends_at, @steps), @sender, @receiver, @payloads)
   // Between records, nothing is left to pass on or to send.
@@ -95,8 +95,8 @@ type Link {
 spec fn agrees(past: History, sender: Retransmitter, receiver: Receiver, payloads: [Text]) -> Bool {
   past.progress == progress(sender, receiver)
     and size_of(past) == sender.size
-    and past.asked_size == sender.wanted_size
-    and past.widest_size == receiver.widest
+    and past.asked_size == sender.asked_size
+    and past.widest_size == receiver.widest_size
     and past.timer_started == sender.timer_started
     and past.payloads == payloads
     and (every frame in receiver.held { past.came_early.has(frame) })
@@ -172,7 +172,11 @@ fn Link.offer(edit self, record: Record, payload: Str) {
 // sent before the window was made smaller, so this looks back by the widest.
 fn arriving_frame(number: u8, sender: Retransmitter, receiver: Receiver) -> Size? {
   frame = try sender.last_sent_with(number)
-  if frame >= receiver.passed - receiver.widest { frame } else { sender.frame_numbered(number) }
+  if frame >= receiver.passed - receiver.widest_size {
+    frame
+  } else {
+    sender.frame_numbered(number)
+  }
 }
 
 fn Link.receive(edit self, record: Record, number: u8) {

@@ -3,21 +3,21 @@ import ./retransmitter { WindowSize }
 
 // Frames before `passed` have been passed on, and `held` has those that are waiting their turn.
 pub type Receiver {
-  pub readonly window: WindowSize,
-  pub readonly widest: WindowSize,  // that the window has ever been
+  pub readonly size: WindowSize,         // of the window
+  pub readonly widest_size: WindowSize,  // that the window has ever been
   pub readonly passed: Size = 0,
   pub readonly held: Set<Size> = Set(),
 }
-  claim @window <= @widest
+  claim @size <= @widest_size
   // A frame that was passed on is never held again.
-  claim every frame in @held { @passed <= frame < @passed + @widest }
+  claim every frame in @held { @passed <= frame < @passed + @widest_size }
 
-pub fn Receiver.new(window: WindowSize) -> Receiver { Receiver { window, widest: window } }
+pub fn Receiver.new(size: WindowSize) -> Receiver { Receiver { size, widest_size: size } }
 
 // Frames that are held beyond a smaller window are kept, since they may never be sent again.
-pub fn Receiver.resize(edit self, window: WindowSize) {
-  @window = window
-  @widest = max(@widest, window)
+pub fn Receiver.resize(edit self, size: WindowSize) {
+  @size = size
+  @widest_size = max(@widest_size, size)
 }
 
 pub type Arrival = accepted | duplicate | beyond_window
@@ -25,13 +25,13 @@ pub type Arrival = accepted | duplicate | beyond_window
 pub fn Receiver.receive(edit self, frame: Size) -> Arrival {
   claim @passed == old @passed
   claim (result is :duplicate) == (frame < @passed or (old @held).has(frame))
-  claim (result is :beyond_window) == (frame >= @passed + @window and not (old @held).has(frame))
+  claim (result is :beyond_window) == (frame >= @passed + @size and not (old @held).has(frame))
   claim every other: Size {
     @held.has(other) == ((old @held).has(other) or (other == frame and result is :accepted))
   }
 
   if frame < @passed or @held.has(frame) { return :duplicate }
-  if frame - @passed >= @window { return :beyond_window }
+  if frame - @passed >= @size { return :beyond_window }
   @held.add(frame)
   :accepted
 }

@@ -169,7 +169,7 @@ pub spec fn is_answer(record: Record, config: Config, earlier: [Step], step: Ste
   }
 }
 
-pub spec fn is_numbered(frame: Int, first: u8, number: u8) -> Bool {
+pub spec fn has_sequence_number(frame: Int, first: u8, number: u8) -> Bool {
   opaque
   (first + frame) % 256 == number
 }
@@ -192,7 +192,7 @@ pub spec fn reads_arrival(number: u8, config: Config, earlier: [Step], step: Ste
   before = progress_before(earlier, earlier.size)
   every frame in max(before.sent - 256, 0)..before.sent {
     if frame >= before.passed - widest_in(earlier, config)
-        and is_numbered(frame, config.first, number) {
+        and has_sequence_number(frame, config.first, number) {
       step.event.frame() is some(named)
         and named == frame
         and (step.event is :passed_on(_, _)) == (frame == before.passed)
@@ -205,13 +205,13 @@ pub spec fn reads_arrival(number: u8, config: Config, earlier: [Step], step: Ste
 pub spec fn reads_ack(number: u8, first: u8, before: Progress, step: Step) -> Bool {
   // It releases the frame that it names, and is an anomaly just if that hasn't been passed on.
   releases = every frame in before.released..before.sent {
-    if is_numbered(frame, first, number) {
+    if has_sequence_number(frame, first, number) {
       step.after.released == frame + 1 and step.event.is_anomaly() == (frame >= before.passed)
     }
   }
 
   names_no_sent_frame = every frame in max(before.sent - 128, 0)..before.sent {
-    not is_numbered(frame, first, number)
+    not has_sequence_number(frame, first, number)
   }
 
   is_reported = step.event is :ack_unsent(_) and step.event.is_anomaly() and step.after == before
@@ -267,7 +267,7 @@ proof fn ack_is_read(number: u8, config: Config, before: Progress, step: Step) {
 
   // This is the sent frame that has the number, if any does.
   named = frame_named(number, config, before.sent - 128)
-  if 0 <= named < before.sent { prove is_numbered(named, config.first, number) }
+  if 0 <= named < before.sent { prove has_sequence_number(named, config.first, number) }
 }
 
 pub proof fn every_record_is_answered(traffic: LinkTraffic, ends_at: Int, steps: [Step]) {

@@ -20,7 +20,7 @@ pub data Config { window: WindowSize, timeout: Timeout, first: u8 }
 pub type Retransmitter {
   pub readonly config: Config,
   pub readonly size: WindowSize,
-  pub readonly wanted_size: WindowSize,  // the last that was asked for
+  pub readonly asked_size: WindowSize,  // the last that was asked for
   pub readonly offered: Size = 0,
   pub readonly sent: Size = 0,
   pub readonly released: Size = 0,
@@ -31,15 +31,15 @@ pub type Retransmitter {
   // The window never holds more frames than its size.
   claim @sent - @released <= @size
   // It's wider than was asked for only while it's full.
-  claim @size == @wanted_size or @wanted_size < @size == @sent - @released
+  claim @size == @asked_size or @asked_size < @size == @sent - @released
 
 pub fn Retransmitter.new(config: Config) -> Retransmitter {
-  Retransmitter { config, size: config.window, wanted_size: config.window }
+  Retransmitter { config, size: config.window, asked_size: config.window }
 }
 
 // A frame can't be unsent, so a window that holds more than `size` closes in as they're released.
 pub fn Retransmitter.resize(edit self, size: WindowSize) {
-  @wanted_size = size
+  @asked_size = size
   @size = max(size, @sent - @released)
 }
 
@@ -123,7 +123,7 @@ pub fn Retransmitter.acknowledge(edit self, number: u8, now: Millis) -> Ack {
   if frame + 1 < @released { return :stale(frame) }
   if frame + 1 == @released { return :repeated(frame) }
   @released = frame + 1
-  @size = max(@wanted_size, @sent - @released)
+  @size = max(@asked_size, @sent - @released)
   @timer_started = now
   :released(frame)
 }
