@@ -47,6 +47,7 @@ pub fn replay(traffic: LinkTraffic, ends_at: Millis) -> List<Step> {
     invariant link.past().records_done == done
       and link.traffic == traffic
       and link.ends_at == ends_at
+    invariant link.has_nothing_to_send()
 
     link.run_timer(record.at)
     match record.traffic {
@@ -83,9 +84,11 @@ type Link {
   claim @sender.config == @traffic.config and @receiver.size == @sender.size
   claim is_faithful(@traffic, @ends_at, @steps)
   claim agrees(history(@traffic, @ends_at, @steps), @sender, @receiver, @payloads)
-  // Between records, nothing is left to pass on or to send.
+  // Between records, nothing is left to pass on.
   claim not @receiver.held.has(@receiver.passed)
-  claim @sender.sent == @sender.offered or @sender.sent - @sender.released == @sender.size
+  // Nor is anything left to send. That can't be claimed of every Link, since `send_queued` gets one
+  // that has room.
+  claim every method { @has_nothing_to_send() }
   claim every method { @sender.config == old @sender.config }
   claim every method {
     identical(@traffic, old @traffic) and @ends_at == old @ends_at
@@ -105,13 +108,17 @@ spec fn agrees(past: History, sender: Retransmitter, receiver: Receiver, payload
     }
 }
 
-// Whether the last step came of this record, and no other has been acted on since `before`.
-spec fn follows(past: History, record: Record, before: History) -> Bool {
-  past.records_done == before.records_done + 1 and past.at == record.at and past.line == record.line
+// Whether the last step came of this record, with just this many records acted on.
+spec fn follows(past: History, record: Record, records_done: Int) -> Bool {
+  past.records_done == records_done and past.at == record.at and past.line == record.line
 }
 
 spec fn Link.past(self) -> History { history(@traffic, @ends_at, @steps) }
 spec fn Link.duty(self) -> Duty { duty_after(@traffic, @ends_at, @steps) }
+
+spec fn Link.has_nothing_to_send(self) -> Bool {
+  @sender.sent == @sender.offered or @sender.sent - @sender.released == @sender.size
+}
 
 fn progress(sender: Retransmitter, receiver: Receiver) -> Progress {
   Progress {
@@ -122,33 +129,30 @@ fn progress(sender: Retransmitter, receiver: Receiver) -> Progress {
   }
 }
 
-fn changed_size(sender: Retransmitter) -> SizeByte? {
-  if sender.size == sender.config.window { none } else { u8(sender.size) }
+// Returns the step for an event that has left the two ends as they are now.
+fn step_at(
+  at: Millis,
+  line: Size?,
+  take event: Event,
+  sender: Retransmitter,
+  receiver: Receiver,
+) -> Step {
+  changed_size: SizeByte? = if sender.size == sender.config.window { none } else { u8(sender.size) }
+  Step { at, line, event, after: progress(sender, receiver), changed_size }
 }
 
 fn step(cause: Record, take event: Event, sender: Retransmitter, receiver: Receiver) -> Step {
-  Step {
-    at: cause.at,
-    line: cause.line,
-    event,
-    after: progress(sender, receiver),
-    changed_size: changed_size(sender),
-  }
+  step_at(cause.at, cause.line, event, sender, receiver)
 }
 
 fn Link.run_timer(edit self, now: Millis) {
   proved require now == (@traffic.records.get(@past().records_done)?.at else @ends_at)
+  proved require @has_nothing_to_send()
   claim @past().records_done == (old self).past().records_done
   claim @duty() is :act_on(_) | :stop
 
   run = @sender.run_timer(now) else return
-  @steps.push(Step {
-    at: run.first_at,
-    line: none,
-    event: :timed_out(run),
-    after: progress(@sender, @receiver),
-    changed_size: changed_size(@sender),
-  })
+  @steps.push(step_at(run.first_at, none, :timed_out(run), @sender, @receiver))
 }
 
 fn Link.offer(edit self, record: Record, payload: Str) {
@@ -202,7 +206,11 @@ fn Link.receive(edit self, record: Record, number: u8) {
           and every other in old @receiver.held { @receiver.held.has(other) }
       } else {
         agrees(history(@traffic, @ends_at, @steps), @sender, @receiver, @payloads)
-          and follows(history(@traffic, @ends_at, @steps), record, (old self).past())
+          and follows(
+            history(@traffic, @ends_at, @steps),
+            record,
+            (old self).past().records_done + 1,
+          )
       }
 
       @steps.push(step(record, :passed_on(next, @payloads[next]), @sender, @receiver))
@@ -225,13 +233,7 @@ fn Link.acknowledge(edit self, record: Record, number: u8) {
 
   @receiver.resize(@sender.size)  // A release may let the window close in.
   @steps.push(step(record, event, @sender, @receiver))
-  while @sender.send_next(record.at) is some(frame) {
-    invariant is_faithful(@traffic, @ends_at, @steps)
-    invariant agrees(history(@traffic, @ends_at, @steps), @sender, @receiver, @payloads)
-    invariant follows(history(@traffic, @ends_at, @steps), record, (old self).past())
-
-    @steps.push(step(record, :sent(frame, @payloads[frame]), @sender, @receiver))
-  }
+  @send_queued(record)
 }
 
 fn Link.resize(edit self, record: Record, size: WindowSize) {
@@ -242,10 +244,18 @@ fn Link.resize(edit self, record: Record, size: WindowSize) {
   @sender.resize(size)
   @receiver.resize(@sender.size)
   @steps.push(step(record, event, @sender, @receiver))
+  @send_queued(record)
+}
+
+// Sends the queued frames that the last step's record has made room for.
+fn Link.send_queued(edit self, record: Record) {
+  proved require @past().at == record.at and @past().line == record.line
+  claim @past().records_done == (old self).past().records_done
+
   while @sender.send_next(record.at) is some(frame) {
     invariant is_faithful(@traffic, @ends_at, @steps)
     invariant agrees(history(@traffic, @ends_at, @steps), @sender, @receiver, @payloads)
-    invariant follows(history(@traffic, @ends_at, @steps), record, (old self).past())
+    invariant follows(history(@traffic, @ends_at, @steps), record, (old self).past().records_done)
 
     @steps.push(step(record, :sent(frame, @payloads[frame]), @sender, @receiver))
   }
