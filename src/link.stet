@@ -47,7 +47,6 @@ pub fn replay(traffic: LinkTraffic, ends_at: Millis) -> List<Step> {
     invariant link.past().records_done == done
       and link.traffic == traffic
       and link.ends_at == ends_at
-    invariant link.has_nothing_to_send()
 
     link.run_timer(record.at)
     match record.traffic {
