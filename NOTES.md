@@ -23,7 +23,6 @@
 - A capture with a bad line is refused whole, and the first such line is named. A line that isn't UTF-8 is told that, even if it has a CR in it too.
 - Spaces, tabs and form feeds at either end of a line are ignored, as CRs are. The last line needs no ending.
 - A capture may have 1,000 links. A link's name has up to 64 letters, digits, `-` or `_`, a payload up to 1,024 bytes without the blanks around it, a time up to 15 digits, and a kiln's name up to 100 characters.
-- A controller that restarts its numbering must be declared as a new link.
 
 ### Uploading
 - Uploading the same bytes under the same kiln name leads to the replay that's already there, unless the capture would be refused today. A replay that an older version made keeps that version's readings in every view, so to replay a capture afresh, delete it first.
@@ -35,7 +34,7 @@
 - The retransmitter takes cumulative acknowledgments, has one timer, resends the whole window when that runs out, and never gives up. The receiver holds frames that arrive early, and doesn't take a frame 256 later for one that it's waiting for.
 - A sequence number means the frame that has it among the last 128 sent. An arrival's may also mean an older one whose number hasn't been used again, as far back as the link's widest window so far before the frame that the receiver is waiting for. Any other number is of an unsent frame, even an acknowledgment of the number before `first`, or of one just behind the last acknowledgment of a wide window.
 - Five things are anomalies: an acknowledgment of an unsent frame, one older than the last, one of a frame that the receiver hasn't passed on, the arrival of an unsent frame, and an arrival beyond the receiver's window. Only the third changes anything: it still releases the frame, since a controller can't tell. A duplicate frame isn't an anomaly, and nor is a repeated acknowledgment, even of a frame that hasn't been passed on.
-- The timer starts when a frame enters an empty window, restarts at a timeout or a release, and runs until the last time in the whole capture. A timeout comes before a record with the same time, and timeouts with no record of that link between them are one step, with their count.
+- The timer starts when a frame enters an empty window, and restarts at a timeout or a release. A timeout comes before a record with the same time, and timeouts with no record of that link between them are one step, with their count.
 - Both ends always have the same window size. If a `window` line asks for fewer frames than the window holds, their number is the size, which follows them down at each release until it reaches the line's, or a later line takes its place. The receiver keeps the frames that it holds beyond a smaller window, and passes them on in their turn. Another arrival of one is a duplicate.
 
 ### Steps
@@ -48,7 +47,7 @@
 - Each `send` line is a frame. Its times are those of that line, its first sending, its first arrival (even if that was dropped), its passing on and its release. What never happened is blank. An arrival or acknowledgment of an unsent frame belongs to no frame.
 - A frame's delay runs from its offer to its passing on. Its retransmissions are the timeouts while it was in the window, even after it was passed on.
 - Its fate is the first that fits: `passed on`, `held` (the receiver has it, and awaits an earlier one), `dropped` (it arrived only beyond the receiver's window), `lost` (released, and never arrived), `unanswered` (sent) or `queued`. The page counts fates over the whole link, however it's narrowed.
-- A frame is missing if it wasn't passed on, and late if its delay is over `late` milliseconds, by default the link's timeout. A gap is a longest run of consecutive frames that are all late or all missing.
+- A frame is missing if it wasn't passed on, and late if its delay is over `late`. A gap is a longest run of consecutive frames that are all late or all missing.
 - A gap runs from its first frame's offer to its last frame's passing on. A missing gap has no end and no worst delay, and its cause is its first frame's fate.
 - A late gap's cause is the first that fits its first frame: `window full` (it waited longer to be sent than it then took to be passed on), `retransmitted` (before it was passed on) or `slow line`.
 - The span of `from` and `to` includes its ends, and a gap that overlaps it is shown whole.
